@@ -13,6 +13,9 @@ pub fn Point.cross(self, other: Point) -> F64 { @x * other.y - @y * other.x }
 pub fn Point.length(self) -> F64 { @dot(self).sqrt() }
 pub fn Point.distance_to(self, other: Point) -> F64 { (self - other).length() }
 
+// Its reflection in the window's upright axis.
+pub fn Point.mirrored(self) -> Point { Point { x: -@x, y: @y } }
+
 // A quarter turn clockwise.
 pub fn Point.turned(self) -> Point { Point { x: -@y, y: @x } }
 
