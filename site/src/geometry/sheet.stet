@@ -7,7 +7,7 @@ import ./sites
 const shortest_lead = 30.0
 
 // Every pane has room for a circle of this radius.
-const least_room = 34.0
+const least_room = 39.0
 
 // Lengths below this are rounding errors.
 const hair = 0.001

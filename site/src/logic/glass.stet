@@ -65,3 +65,6 @@ pub fn Blend.has(self, glass: Glass) -> Bool {
 
   glass == @first or glass == @second
 }
+
+// Whether it's the same glass twice.
+pub fn Blend.is_plain(self) -> Bool { @first == @second }
