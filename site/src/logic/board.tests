@@ -1,0 +1,50 @@
+import ./samples { small_rules, small_solution }
+
+fn small_board() -> Board {
+  Board(Puzzle.of(small_rules(), 0) else panic("it has one solution"))
+}
+
+test "a glass is refused beside its match, but not behind it" {
+  var board = small_board()
+  expect board.place(Move { pane: 0, glass: :ruby })
+  expect not board.place(Move { pane: 1, glass: :ruby })
+  expect board.clashes(Move { pane: 1, glass: :ruby }) == [0]
+  expect board.place(Move { pane: 3, glass: :ruby })
+  expect board.placed == [:ruby, none, none, :ruby, none, none]
+}
+
+test "a clue is open, then made or spoiled" {
+  var board = small_board()
+  green = board.puzzle.rules.clues[2]
+  expect board.standing(green) == :open
+  board.place(Move { pane: 4, glass: :pearl })
+  expect board.standing(green) == :spoiled
+  board.place(Move { pane: 4, glass: :cobalt })
+  expect board.standing(green) == :open
+  board.place(Move { pane: 2, glass: :cobalt })
+  expect board.standing(green) == :spoiled
+
+  // This isn't the solution's way round, but it does make green.
+  board.place(Move { pane: 2, glass: :gold })
+  expect board.standing(green) == :made
+}
+
+test "notes last under a glass, until the pane is erased a second time" {
+  var board = small_board()
+  for glass in [Glass.pearl, Glass.gold, Glass.ruby, Glass.gold] { board.toggle_note(1, glass) }
+  board.place(Move { pane: 1, glass: :gold })
+  board.erase(1)
+  expect board.notes[1] == [:ruby, :pearl] and not board.is_untouched()
+  board.erase(1)
+  expect board.is_untouched()
+}
+
+test "a board is finished by its last right glass, and not by being full" {
+  var board = small_board()
+  for pane, glass in small_solution[..5] { board.place(Move { pane, glass }) }
+  expect not board.is_finished()
+  board.place(Move { pane: 5, glass: :cobalt })
+  expect board.colored_count() == 6 and not board.is_finished()
+  board.place(Move { pane: 5, glass: :pearl })
+  expect board.is_finished()
+}
