@@ -17,15 +17,17 @@ pub fn set_puzzle(
   edit rng: Rng,
 ) -> Puzzle? {
   glasses = tight_coloring(bare, edit rng)
-  var clues =
+  clues =
     pairs.map(((front, back)) => Clue { front, back, blend: mix(glasses[front], glasses[back]) })
-  rng.shuffle(edit clues)
 
   // A blend of one glass with itself gives both panes away, so those are the first to be dropped.
-  clues.sort_by(clue => not clue.blend.is_plain())
+  var spares = copy clues
+  rng.shuffle(edit spares)
+  spares.sort_by(clue => not clue.blend.is_plain())
 
+  // The clues that are kept stay in the order of `pairs`, so their letters run down the window.
   var puzzle = try Puzzle.of(bare.with_clues(clues), foresight)
-  for spare in clues {
+  for spare in spares {
     fewer = puzzle.rules.clues.filter(clue => clue != spare)
     if Puzzle.of(bare.with_clues(fewer), foresight) is some(leaner) { puzzle = leaner }
   }

@@ -1,0 +1,29 @@
+// The symbol of each glass, and the badge that shows a blend as two of them.
+import ../geometry/overlap { badge_radius }
+import ../logic/glass { Blend, Glass, Symbol }
+
+// Each fits a square of 20 around the origin.
+table drawing(symbol: Symbol) -> Str {
+  :heart => "M0 9C-6 4.5-9.5 1-9.5-3.2A5 5 0 0 1 0-5.2A5 5 0 0 1 9.5-3.2C9.5 1 6 4.5 0 9Z"
+  :star  => "M0-9.6L2.9-3.2 9.9-2.4 4.7 2.3 6.1 9.2 0 5.7-6.1 9.2-4.7 2.3-9.9-2.4-2.9-3.2Z"
+  :moon  => "M2.5-9A9.2 9.2 0 1 0 9 3.6A7.4 7.4 0 0 1 2.5-9Z"
+  :ring  => "M0-9A9 9 0 1 0 0 9A9 9 0 1 0 0-9ZM0-4.6A4.6 4.6 0 1 1 0 4.6A4.6 4.6 0 1 1 0-4.6Z"
+}
+
+// A glass's symbol, for use inside a drawing.
+pub view Mark(glass: Glass, x: F64 = 0.0, y: F64 = 0.0, scale: F64 = 1.0) {
+  <path
+    class="mark {glass.name}"
+    data-symbol={glass.symbol.name}
+    d={drawing(glass.symbol)}
+    transform="translate({x} {y}) scale({scale})"
+  />
+}
+
+// A dark disc, ringed with the blend's color, that has the symbols of its two glasses.
+pub view Badge(blend: Blend, letter: Str) {
+  <circle class="disc" r={badge_radius - 1.5} stroke={blend.color}/>
+  <text y="-7.5">{letter}</text>
+  <Mark glass={blend.first} x={-9.0} y={4.0} scale={0.85}/>
+  <Mark glass={blend.second} x={9.0} y={4.0} scale={0.85}/>
+}
