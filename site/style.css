@@ -1,6 +1,7 @@
 @import "stet/look";
 @import "./styles/layout.css";
 @import "./styles/window.css";
+@import "./styles/controls.css";
 
 @palette { color: #e0a93b; gray: cool }
 
@@ -11,4 +12,5 @@
   --lead: #14131a;
   --unglazed: #4a5266;
   --candle: #ffe2a3;
+  --alarm: #ff8a7a;
 }

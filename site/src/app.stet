@@ -1,5 +1,8 @@
+import widgets/tooltips
 import ./game
+import ./views/guide
 import ./views/stage { Stage }
+import ./views/tools
 import ./words
 
 view Page() {
@@ -9,5 +12,12 @@ view Page() {
       <p>{words.window_title(game.id)}</p>
     </header>
     <Stage/>
+    <div class="bench">
+      <tools.Palette/>
+      <div class="row"><tools.SheetChoice/><tools.Corrections/></div>
+      <guide.Message/>
+    </div>
+    <guide.PatchList/>
+    <tooltips.Tooltips/>
   </main>
 }

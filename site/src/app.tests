@@ -1,9 +1,79 @@
 import test_tabs { css, open_tab }
+import ./playing { color, message, pane, solve, symbols_in }
 
 with test_tabs
 
-test "the page opens on the first window, with its patches" {
+test "the page opens on the first window, and lists its patches" {
   tab = open_tab("/")
   expect tab.is_visible("Chapel 1")
+  expect tab.texts(css(".patches b"))
+    == ["A: Orange", "B: Cream", "C: Green", "D: Sky", "E: Violet"]
+  expect tab.texts(css(".patches small"))
+    == ["ruby + gold", "gold + pearl", "gold + cobalt", "cobalt + pearl", "ruby + cobalt"]
   expect tab.count(css(".blends .patch")) == 5
+}
+
+test "a click colors a pane, another glass replaces it, and the same glass takes it out" {
+  tab = open_tab("/")
+  color(tab, 2, "Cobalt")
+  expect symbols_in(tab, 2) == ["moon"] and message(tab) == "1 of 15 panes colored."
+  color(tab, 2, "Gold")
+  expect symbols_in(tab, 2) == ["star"] and tab.name_of(pane(2)) == "Front pane 3, gold"
+  tab.click(pane(2))
+  expect symbols_in(tab, 2) == [] and tab.name_of(pane(2)) == "Front pane 3, empty"
+}
+
+test "a glass that matches a neighbor is refused, and the edge lights up" {
+  tab = open_tab("/")
+  color(tab, 0, "Ruby")
+  color(tab, 1, "Ruby")
+  color(tab, 2, "Gold")
+  color(tab, 2, "Ruby")
+  expect symbols_in(tab, 2) == ["star"] and tab.count(css(".front .clash")) == 2
+  expect message(tab) == "That pane shares an edge with a ruby one, so it can't be ruby too."
+
+  // The refusal wasn't a step, so Undo takes back the gold.
+  tab.click("Undo")
+  expect symbols_in(tab, 2) == [] and tab.count(css(".clash")) == 0
+}
+
+test "where both sheets have glass, the window shows their blend" {
+  tab = open_tab("/")
+  color(tab, 2, "Cobalt")
+  expect tab.count(css(".blend")) == 0 and tab.count(css(".tint")) > 0
+  color(tab, 8, "Gold")
+  expect tab.attribute(css(".blend"), "fill") == "#27a557"
+}
+
+test "a patch is ticked when it's made, and crossed when it can't be" {
+  tab = open_tab("/")
+  color(tab, 0, "Ruby")
+  color(tab, 8, "Gold")
+  color(tab, 5, "Ruby")
+  expect tab.texts(css(".patches .made b")) == ["A: Orange"]
+  expect tab.texts(css(".patches .spoiled b")) == ["D: Sky"]
+  expect tab.texts(css(".front .made")) == ["A"] and tab.texts(css(".front .spoiled")) == ["D"]
+}
+
+test "a full window with a wrong blend says so" {
+  tab = open_tab("/")
+  solve(tab, 14)
+  color(tab, 14, "Cobalt")
+  expect message(tab).starts_with("Every pane has its glass, but a patch isn't the right blend")
+  expect tab.texts(css(".patches .spoiled b")) == ["E: Violet"]
+}
+
+test "erasing and starting over can be undone and redone" {
+  tab = open_tab("/")
+  expect tab.is_disabled("Undo") and tab.is_disabled("Redo") and tab.is_disabled("Start over")
+  solve(tab, 3)
+  color(tab, 1, "Erase")
+  expect message(tab) == "2 of 15 panes colored."
+  tab.click("Start over")
+  expect tab.count(css(".label .roundel")) == 0
+  tab.click("Undo")
+  tab.click("Undo")
+  expect symbols_in(tab, 1) == ["ring"]
+  tab.click("Redo")
+  expect symbols_in(tab, 1) == [] and symbols_in(tab, 0) == ["heart"]
 }

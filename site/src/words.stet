@@ -1,5 +1,7 @@
 // What the page calls things.
 import ./catalog { WindowId }
+import ./geometry/pattern { Pattern }
+import ./logic/board { Board }
 import ./logic/glass { Blend }
 
 pub fn capitalized(text: Str) -> Text { text[..1].upper_ascii() + text[1..] }
@@ -9,3 +11,11 @@ pub fn window_title(id: WindowId) -> Text { "{capitalized(id.frame.name)} {id.nu
 pub fn patch_letter(index: Size) -> Text { "ABCDEFGHIJKLMNOPQRSTUVWXYZ"[index..index + 1] }
 
 pub fn recipe(blend: Blend) -> Text { "{blend.first.name} + {blend.second.name}" }
+
+// Each sheet's panes are counted from 1, from the top down.
+pub fn pane_name(pattern: Pattern, pane: Size) -> Text {
+  side = pattern.side_of(pane)
+  "{side.name} pane {pane - pattern.panes_of(side)[0] + 1}"
+}
+
+pub fn contents(board: Board, pane: Size) -> Text { board.placed[pane]?.name else "empty" }

@@ -1,7 +1,7 @@
 /* The stage fills the screen, with a column of controls beside it. */
 .game {
   display: grid;
-  grid-template: "stage header" auto "stage panel" minmax(0, 1fr) / minmax(0, 1fr) 20.5rem;
+  grid-template: "stage header" auto "stage bench" auto "stage patches" minmax(0, 1fr) / minmax(0, 1fr) 21rem;
   height: 100dvh;
   background: var(--night);
 }
@@ -10,3 +10,5 @@
 h1 { font-size: 1.7rem; font-weight: 500; color: var(--candle); }
 
 .stage { grid-area: stage; position: relative; overflow: clip; container-type: size; }
+.bench { grid-area: bench; display: grid; gap: 0.9rem; padding: 1rem 1.25rem; }
+.patches { grid-area: patches; overflow-y: auto; padding: 0 1.25rem 1rem; }

@@ -20,9 +20,9 @@
 .lead, .rim { fill: none; stroke: var(--lead); stroke-linejoin: round; }
 .lead { stroke-width: 2; opacity: 0.6; }
 .rim { stroke-width: 11; }
-.sheet.active { z-index: 1; }
-.sheet.active .lead { stroke-width: 6.5; opacity: 1; }
-.sheet:not(.active) .signs { opacity: 0; }
+.glazing.active { z-index: 1; }
+.glazing.active .lead { stroke-width: 6.5; opacity: 1; }
+.glazing:not(.active) .signs { opacity: 0; }
 
 /* Symbols are drawn in a light shade of their glass, so that they show on a dark ground. */
 .mark.ruby { fill: #ff6678; }
@@ -32,3 +32,20 @@
 
 .clue .disc { fill: var(--lead); stroke-width: 3; }
 .clue text { fill: #fff; font: 700 12px var(--font-sans); text-anchor: middle; }
+
+.verdict circle { stroke: var(--lead); stroke-width: 2; }
+.verdict path { fill: none; stroke: var(--lead); stroke-width: 2.4; stroke-linecap: round; stroke-linejoin: round; }
+.made .verdict circle { fill: #8ff0b0; }
+.spoiled .verdict circle { fill: var(--alarm); }
+
+.roundel circle { stroke: var(--lead); stroke-width: 2; }
+.roundel .mark:is(.ruby, .cobalt) { fill: #fff; }
+.roundel .mark:is(.gold, .pearl) { fill: #2b2430; }
+
+/* Panes */
+.pane { fill: transparent; cursor: pointer; outline: none; -webkit-tap-highlight-color: transparent; }
+.glazing.active .pane { pointer-events: fill; }
+@media (hover: hover) { .pane:hover { fill: #fff3; } }
+
+.clash { fill: none; stroke: var(--alarm); stroke-width: 8; stroke-linecap: round; animation: flare 0.3s 3 alternate; }
+@keyframes flare { from { stroke: #fff; stroke-width: 14; } }

@@ -61,3 +61,9 @@ pub fn Pattern.edges(self) -> List<(Size, Size)> {
   @front.leads.map(lead => lead.panes)
     + @back.leads.map(lead => (lead.panes.0 + first_back, lead.panes.1 + first_back))
 }
+
+// The course of the edge that two panes share, if they do.
+pub fn Pattern.lead_between(self, a: Size, b: Size) -> List<Point>? {
+  index = try @edges().find((min(a, b), max(a, b)))
+  (@front.leads + @back.leads)[index].line
+}

@@ -1,5 +1,6 @@
 // The symbol of each glass, and the badge that shows a blend as two of them.
 import ../geometry/overlap { badge_radius }
+import ../logic/board { Standing }
 import ../logic/glass { Blend, Glass, Symbol }
 
 // Each fits a square of 20 around the origin.
@@ -21,9 +22,23 @@ pub view Mark(glass: Glass, x: F64 = 0.0, y: F64 = 0.0, scale: F64 = 1.0) {
 }
 
 // A dark disc, ringed with the blend's color, that has the symbols of its two glasses.
-pub view Badge(blend: Blend, letter: Str) {
+pub view Badge(blend: Blend, letter: Str, standing: Standing = :open) {
   <circle class="disc" r={badge_radius - 1.5} stroke={blend.color}/>
   <text y="-7.5">{letter}</text>
   <Mark glass={blend.first} x={-9.0} y={4.0} scale={0.85}/>
   <Mark glass={blend.second} x={9.0} y={4.0} scale={0.85}/>
+  if standing != :open {
+    <g class="verdict" transform="translate(15 -17)">
+      <circle r="8"/>
+      <path d={if standing == :made { "M-4 0l3 3 5-6" } else { "M-3-3l6 6m0-6l-6 6" }}/>
+    </g>
+  }
+}
+
+// A disc of one glass, with its symbol.
+pub view Roundel(glass: Glass) {
+  <g class="roundel">
+    <circle r="17" fill={glass.color}/>
+    <Mark glass={glass} scale={1.1}/>
+  </g>
 }

@@ -1,0 +1,36 @@
+// Helpers for the page tests, most of which play the first window.
+//
+// Its front has panes 0 to 7 and its back has 8 to 14, each from the top down. The patches are
+// A orange (0 and 8), B cream (1 and 8), C green (3 and 9), D sky (5 and 13) and E violet (6 and
+// 14).
+import test_tabs { BrowserTab, css }
+
+pub const first_solution: List<Text> = [
+  "Ruby", "Pearl", "Cobalt", "Gold", "Ruby", "Cobalt", "Cobalt", "Pearl",
+  "Gold", "Cobalt", "Ruby", "Pearl", "Gold", "Pearl", "Ruby",
+]
+
+pub fn pane(number: Int) -> Text { css("#pane-{number}") }
+
+// Picks a glass and clicks a pane, after turning to its sheet if the two are together.
+pub fn color(tab: BrowserTab, number: Int, glass: Str) {
+  if tab.is_visible("Front") {
+    tab.click(if number < 8 { "Front" } else { "Back" })
+  }
+
+  tab.click(glass)
+  tab.click(pane(number))
+}
+
+// Colors the first `count` panes correctly.
+pub fn solve(tab: BrowserTab, count: Size = 15) {
+  for number, glass in first_solution[..count] { color(tab, number, glass) }
+}
+
+// The symbols that are drawn in a pane.
+pub fn symbols_in(tab: BrowserTab, number: Int) -> List<Text> {
+  names: List<Text> = ["heart", "star", "moon", "ring"]
+  names.filter(name => tab.count(css("[data-pane='{number}'] [data-symbol={name}]")) > 0)
+}
+
+pub fn message(tab: BrowserTab) -> Text { tab.texts(css(".message :is(p, li)")).join(" ") }

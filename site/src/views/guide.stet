@@ -1,0 +1,50 @@
+// The words beside the window: what just happened, and what the patches ask for.
+import ../game
+import ../words
+import ./symbols { Badge }
+
+pub view Message() {
+  <div class="message" role="status">
+    match game.remark {
+      some(:refused(move)) => <p class="refusal">
+        "That pane shares an edge with a {move.glass.name} one, so it can't be {move.glass.name} too."
+      </p>
+      none => <p>{advice()}</p>
+    }
+  </div>
+}
+
+fn advice() -> Text {
+  (colored, total) = (game.board.colored_count(), game.board.placed.size)
+  if colored == 0 {
+    "Color both sheets so that no two panes with an edge in common match. Each patch shows its two glasses, but not which is in front."
+  } else if colored == total and not game.board.is_finished() {
+    "Every pane has its glass, but a patch isn't the right blend yet. Look for the cross."
+  } else {
+    "{colored} of {total} panes colored."
+  }
+}
+
+pub view PatchList() {
+  <section class="patches">
+    <h2>"Patches"</h2>
+    <ul>
+      for index, clue in game.board.puzzle.rules.clues key index {
+        standing = game.board.standing(clue)
+        <li class="clue {standing.name}">
+          <svg viewBox="-26 -26 52 52" aria-hidden="true">
+            <Badge blend={clue.blend} letter={words.patch_letter(index)} standing={standing}/>
+          </svg>
+          <div>
+            <b>
+              <span class="sr-only">"{words.patch_letter(index)}: "</span>
+              {words.capitalized(clue.blend.name)}
+            </b>
+            <small>{words.recipe(clue.blend)}</small>
+            if standing != :open { <span class="sr-only">{standing.name}</span> }
+          </div>
+        </li>
+      }
+    </ul>
+  </section>
+}

@@ -1,0 +1,68 @@
+// The controls for coloring.
+import icons { Icon }
+import ../game
+import ../geometry/pattern { Side }
+import ../logic/glass { Glass }
+import ../words
+import ./symbols { Roundel }
+
+pub view Palette() {
+  <div class="glasses" role="group" aria-label="Glass">
+    for glass in Glass.all {
+      <button
+        class="plain"
+        aria-pressed={game.tool == :glass(glass)}
+        on.click={game.pick(:glass(glass))}
+      >
+        <svg viewBox="-19 -19 38 38" aria-hidden="true"><Roundel glass={glass}/></svg>
+        {words.capitalized(glass.name)}
+      </button>
+    }
+    <button class="plain" aria-pressed={game.tool == :eraser} on.click={game.pick(:eraser)}>
+      <span class="eraser"><Icon name={icons.eraser}/></span>
+      "Erase"
+    </button>
+  </div>
+}
+
+pub view SheetChoice() {
+  <div class="segmented" role="group" aria-label="Sheet to color">
+    for side in Side.all {
+      <button aria-pressed={game.side == side} on.click={game.turn_to(side)}>
+        {words.capitalized(side.name)}
+      </button>
+    }
+  </div>
+}
+
+pub view Corrections() {
+  <div class="row corrections">
+    <button
+      class="ghost icon"
+      aria-label="Undo"
+      data-tip="Undo"
+      disabled={not game.can_undo}
+      on.click={game.step_back()}
+    >
+      <Icon name={icons.undo_2}/>
+    </button>
+    <button
+      class="ghost icon"
+      aria-label="Redo"
+      data-tip="Redo"
+      disabled={not game.can_redo}
+      on.click={game.step_forward()}
+    >
+      <Icon name={icons.redo_2}/>
+    </button>
+    <button
+      class="ghost icon"
+      aria-label="Start over"
+      data-tip="Start over"
+      disabled={game.board.is_untouched()}
+      on.click={game.start_over()}
+    >
+      <Icon name={icons.rotate_ccw}/>
+    </button>
+  </div>
+}

@@ -1,0 +1,28 @@
+.glasses { display: grid; grid-template-columns: repeat(5, 1fr); gap: 0.2rem; }
+
+.glasses button {
+  display: grid;
+  justify-items: center;
+  gap: 0.2rem;
+  padding: 0.45rem 0 0.35rem;
+  border-radius: var(--radius);
+  font-size: 0.8rem;
+  color: var(--muted-foreground);
+}
+
+.glasses button > :is(svg, .eraser) { width: 2.7rem; height: 2.7rem; }
+.glasses .eraser { display: grid; place-items: center; font-size: 1.4rem; }
+.glasses button:hover { background: #ffffff0d; }
+.glasses button[aria-pressed="true"] { background: #ffffff14; box-shadow: inset 0 0 0 2px var(--candle); color: #fff; }
+
+.corrections { --gap: 0; gap: 0; margin-inline-start: auto; }
+
+.message { min-height: 5.6rem; padding: 0.7rem 0.85rem; border-radius: var(--radius); background: #ffffff0b; }
+.message .refusal { color: var(--alarm); }
+
+.patches h2 { margin-bottom: 0.5rem; font-size: 1.1rem; font-weight: 500; color: var(--candle); }
+.patches ul { display: grid; grid-template-columns: repeat(auto-fill, minmax(8.8rem, 1fr)); gap: 0.3rem 0.2rem; margin: 0; padding: 0; }
+.patches li { display: flex; align-items: center; gap: 0.35rem; margin: 0; line-height: 1.25; }
+.patches li > svg { flex: none; width: 2.9rem; }
+.patches b { font-weight: 500; }
+.patches small { display: block; color: var(--muted-foreground); white-space: nowrap; }
