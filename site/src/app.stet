@@ -14,7 +14,8 @@ view Page() {
     <Stage/>
     <div class="bench">
       <tools.Palette/>
-      <div class="row"><tools.SheetChoice/><tools.Corrections/></div>
+      <div class="row"><tools.SheetChoice/><tools.NotesSwitch/></div>
+      <div class="row"><tools.Corrections/></div>
       <guide.Message/>
     </div>
     <guide.PatchList/>

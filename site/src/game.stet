@@ -2,24 +2,21 @@
 import extra/undo
 import ./catalog { WindowId }
 import ./design { Design }
-import ./geometry/pattern { Side }
 import ./logic/board { Board }
 import ./logic/glass { Glass }
 import ./logic/rules { Move }
+import ./sheets
 
 pub type Tool = glass(Glass) | eraser
 
 // What the page has to say about the last thing that the player did.
-pub type Remark = refused(Move)
+pub type Remark = refused(Move) | no_room_for_notes
 
 pub var id = catalog.first
 pub var design = Design(@id)
 pub var board = Board(@design.puzzle)
 pub var tool = Tool.glass(:ruby)
 pub var remark: Remark? = none
-
-// The sheet that's on top, and takes the clicks, while the two are together.
-pub var side = Side.front
 
 var history = undo.History<Board>.new()
 
@@ -28,11 +25,10 @@ pub live can_redo = @history.can_redo()
 
 pub fn pick(chosen: Tool) { @tool = chosen }
 
-pub fn turn_to(chosen: Side) { @side = chosen }
-
 // Uses the tool that's in hand.
 pub fn touch(pane: Size) {
   match @tool {
+    :glass(glass) if sheets.is_noting => note(pane, glass)
     :glass(glass) if @board.placed[pane] != glass => place(Move { pane, glass })
     else => change(it => it.erase(pane))
   }
@@ -41,6 +37,14 @@ pub fn touch(pane: Size) {
 fn place(move: Move) {
   change(it => it.place(move))
   if @board.placed[move.pane] != move.glass { @remark = :refused(move) }
+}
+
+fn note(pane: Size, glass: Glass) {
+  if @board.placed[pane] is none {
+    change(it => it.toggle_note(pane, glass))
+  } else {
+    @remark = :no_room_for_notes
+  }
 }
 
 // This is one more change, so Undo takes it back.

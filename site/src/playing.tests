@@ -3,7 +3,7 @@
 // Its front has panes 0 to 7 and its back has 8 to 14, each from the top down. The patches are
 // A orange (0 and 8), B cream (1 and 8), C green (3 and 9), D sky (5 and 13) and E violet (6 and
 // 14).
-import test_tabs { BrowserTab, css }
+import test_tabs { BrowserTab, css, role }
 
 pub const first_solution: List<Text> = [
   "Ruby", "Pearl", "Cobalt", "Gold", "Ruby", "Cobalt", "Cobalt", "Pearl",
@@ -14,8 +14,8 @@ pub fn pane(number: Int) -> Text { css("#pane-{number}") }
 
 // Picks a glass and clicks a pane, after turning to its sheet if the two are together.
 pub fn color(tab: BrowserTab, number: Int, glass: Str) {
-  if tab.is_visible("Front") {
-    tab.click(if number < 8 { "Front" } else { "Back" })
+  if tab.is_enabled(role(:button, "Front")) {
+    tab.click(role(:button, if number < 8 { "Front" } else { "Back" }))
   }
 
   tab.click(glass)

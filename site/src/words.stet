@@ -2,7 +2,7 @@
 import ./catalog { WindowId }
 import ./geometry/pattern { Pattern }
 import ./logic/board { Board }
-import ./logic/glass { Blend }
+import ./logic/glass { Blend, Glass }
 
 pub fn capitalized(text: Str) -> Text { text[..1].upper_ascii() + text[1..] }
 
@@ -18,4 +18,10 @@ pub fn pane_name(pattern: Pattern, pane: Size) -> Text {
   "{side.name} pane {pane - pattern.panes_of(side)[0] + 1}"
 }
 
-pub fn contents(board: Board, pane: Size) -> Text { board.placed[pane]?.name else "empty" }
+pub fn contents(board: Board, pane: Size) -> Text {
+  if board.placed[pane] is some(glass) { return glass.name }
+  notes = board.notes[pane]
+  if notes.is_empty() { "empty" } else { "maybe {either(notes)}" }
+}
+
+pub fn either(glasses: [Glass]) -> Text { glasses.map(glass => "{glass.name}").join(" or ") }

@@ -26,3 +26,24 @@
 .patches li > svg { flex: none; width: 2.9rem; }
 .patches b { font-weight: 500; }
 .patches small { display: block; color: var(--muted-foreground); white-space: nowrap; }
+
+.notes[aria-pressed="true"] { background: var(--candle); color: var(--night); }
+
+.rail {
+  position: absolute;
+  top: 110%;
+  left: 50%;
+  z-index: 2;
+  translate: -50% -50%;
+  display: flex;
+  align-items: center;
+  gap: 0.4rem;
+  padding: 0.15rem 0.6rem;
+  border: 1px solid #ffe2a333;
+  border-radius: 2rem;
+  background: #101018d9;
+}
+
+.rail button { padding: 0.45rem 0.5rem; color: var(--muted-foreground); }
+.rail button:is(:hover, [aria-pressed="true"]) { color: var(--candle); }
+.rail input { width: 8rem; accent-color: var(--candle); cursor: ew-resize; }

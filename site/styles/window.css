@@ -18,11 +18,23 @@
 
 /* Lead. The sheet that's underneath shows as thin lines. */
 .lead, .rim { fill: none; stroke: var(--lead); stroke-linejoin: round; }
-.lead { stroke-width: 2; opacity: 0.6; }
+.lead { stroke-width: calc(2px + 4.5px * var(--gap)); opacity: calc(0.6 + var(--gap)); }
 .rim { stroke-width: 11; }
 .glazing.active { z-index: 1; }
 .glazing.active .lead { stroke-width: 6.5; opacity: 1; }
-.glazing:not(.active) .signs { opacity: 0; }
+.glazing:not(.active) .signs { opacity: var(--gap); }
+
+/* Sliding. --gap runs from 0, with the sheets together, to 1. */
+.stage { --glide: 0.55s cubic-bezier(0.3, 0, 0.2, 1); }
+.stage:has(.rail input:active) { --glide: 0.1s linear; }
+.layer, .own, .lead, .signs { transition: translate var(--glide), opacity var(--glide), stroke-width var(--glide); }
+.glazing.front { translate: calc(-49% * var(--gap)) 0; }
+.glazing.back { translate: calc(49% * var(--gap)) 0; }
+.own { opacity: min(1, 3 * var(--gap)); }
+.blends { opacity: max(0, 1 - 3 * var(--gap)); }
+.caption { fill: var(--candle); font: 24px var(--font-heading); text-anchor: middle; }
+.shadow { fill: #fff2; stroke: #fff; stroke-width: 2.5; stroke-dasharray: 7 6; }
+.note .mark { stroke: var(--lead); stroke-width: 3; paint-order: stroke; stroke-linejoin: round; }
 
 /* Symbols are drawn in a light shade of their glass, so that they show on a dark ground. */
 .mark.ruby { fill: #ff6678; }
@@ -44,7 +56,7 @@
 
 /* Panes */
 .pane { fill: transparent; cursor: pointer; outline: none; -webkit-tap-highlight-color: transparent; }
-.glazing.active .pane { pointer-events: fill; }
+.glazing.active .pane, .apart .pane { pointer-events: fill; }
 @media (hover: hover) { .pane:hover { fill: #fff3; } }
 
 .clash { fill: none; stroke: var(--alarm); stroke-width: 8; stroke-linecap: round; animation: flare 0.3s 3 alternate; }

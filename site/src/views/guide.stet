@@ -1,5 +1,6 @@
 // The words beside the window: what just happened, and what the patches ask for.
 import ../game
+import ../sheets
 import ../words
 import ./symbols { Badge }
 
@@ -9,6 +10,9 @@ pub view Message() {
       some(:refused(move)) => <p class="refusal">
         "That pane shares an edge with a {move.glass.name} one, so it can't be {move.glass.name} too."
       </p>
+      some(:no_room_for_notes) => <p>
+        "Notes go on empty panes. Erase this one first, or turn Notes off."
+      </p>
       none => <p>{advice()}</p>
     }
   </div>
@@ -16,7 +20,9 @@ pub view Message() {
 
 fn advice() -> Text {
   (colored, total) = (game.board.colored_count(), game.board.placed.size)
-  if colored == 0 {
+  if sheets.is_noting {
+    "Pick a glass, and mark the empty panes that it might go in. Notes show while the sheets are apart."
+  } else if colored == 0 {
     "Color both sheets so that no two panes with an edge in common match. Each patch shows its two glasses, but not which is in front."
   } else if colored == total and not game.board.is_finished() {
     "Every pane has its glass, but a patch isn't the right blend yet. Look for the cross."

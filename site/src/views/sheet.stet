@@ -1,9 +1,11 @@
 // One sheet of the window.
 import ../game
 import ../geometry/pattern { Side }
+import ../logic/glass { Glass }
+import ../sheets
 import ../words
 import ./svg
-import ./symbols { Badge, Roundel }
+import ./symbols { Badge, Mark, Roundel }
 
 pub view Sheet(side: Side) {
   live panes = game.design.pattern.panes_of(side)
@@ -11,17 +13,19 @@ pub view Sheet(side: Side) {
 
   <svg
     class="layer glazing {side.name}"
-    class.active={game.side == side}
+    class.active={sheets.top == side}
     viewBox={svg.window_box}
     role="group"
     aria-label="{words.capitalized(side.name)} sheet"
   >
+    <OwnGlass side={side}/>
     for pane in @panes { <Pane pane={pane}/> }
     <g aria-hidden="true">
       <path class="lead" d={@leads}/>
       <path class="rim" d={svg.path(game.id.frame.outline())}/>
       <g class="signs">
         <Refusal side={side}/>
+        <Shadow side={side}/>
         for pane in @panes { <Label pane={pane}/> }
         for index in 0..game.design.patches.size { <ClueSign index={index}/> }
       </g>
@@ -30,6 +34,31 @@ pub view Sheet(side: Side) {
 }
 
 fn outline_of(pane: Size) -> Text { svg.path(game.design.pattern.outline_of(pane)) }
+
+// The sheet's own colors, which take the place of the blends as the sheets slide apart.
+view OwnGlass(side: Side) {
+  <g class="own" aria-hidden="true">
+    for pane in game.design.pattern.panes_of(side) {
+      <path
+        class="stain"
+        d={outline_of(pane)}
+        fill={game.board.placed[pane]?.color else "#4a5266"}
+      />
+      <path d={outline_of(pane)} fill="url(#sheen)"/>
+    }
+    <path class="grain" d={svg.path(game.id.frame.outline())}/>
+    <text class="caption" y="306">{words.capitalized(side.name)}</text>
+  </g>
+}
+
+// The outline of the pane that's being pointed at on the other sheet, to show what it lies over.
+view Shadow(side: Side) {
+  pane = sheets.pointed_at else return
+
+  if sheets.is_apart and game.design.pattern.side_of(pane) != side {
+    <path class="shadow" d={outline_of(pane)}/>
+  }
+}
 
 view Pane(pane: Size) {
   live name = words.capitalized(words.pane_name(game.design.pattern, pane))
@@ -41,12 +70,30 @@ view Pane(pane: Size) {
     role="button"
     aria-label="{@name}, {words.contents(game.board, pane)}"
     on.click={game.touch(pane)}
+    on.pointerenter={sheets.point_at(pane)}
+    on.pointerleave={sheets.point_at(none)}
   />
 }
 
 view Label(pane: Size) {
   <g class="label" data-pane={pane} transform={svg.moved_to(game.design.labels[pane])}>
-    if game.board.placed[pane] is some(glass) { <Roundel glass={glass}/> }
+    if game.board.placed[pane] is some(glass) {
+      <Roundel glass={glass}/>
+    } else if sheets.is_apart {
+      for glass in game.board.notes[pane] { <Note glass={glass}/> }
+    }
+  </g>
+}
+
+// Each glass has its own corner of the label, so that notes can be compared at a glance.
+view Note(glass: Glass) {
+  <g class="note">
+    <Mark
+      glass={glass}
+      x={20.0 * F64(Int(glass) % 2) - 10.0}
+      y={20.0 * F64(Int(glass) / 2) - 10.0}
+      scale={0.9}
+    />
   </g>
 }
 

@@ -3,6 +3,7 @@ import icons { Icon }
 import ../game
 import ../geometry/pattern { Side }
 import ../logic/glass { Glass }
+import ../sheets
 import ../words
 import ./symbols { Roundel }
 
@@ -25,14 +26,26 @@ pub view Palette() {
   </div>
 }
 
+// With the sheets apart, both can be reached, so there's none to choose.
 pub view SheetChoice() {
   <div class="segmented" role="group" aria-label="Sheet to color">
     for side in Side.all {
-      <button aria-pressed={game.side == side} on.click={game.turn_to(side)}>
+      <button
+        aria-pressed={sheets.top == side and not sheets.is_apart}
+        disabled={sheets.is_apart}
+        on.click={sheets.turn_to(side)}
+      >
         {words.capitalized(side.name)}
       </button>
     }
   </div>
+}
+
+pub view NotesSwitch() {
+  <button class="notes" aria-pressed={sheets.is_noting} on.click={sheets.toggle_noting()}>
+    <Icon name={icons.pencil}/>
+    "Notes"
+  </button>
 }
 
 pub view Corrections() {

@@ -1,0 +1,37 @@
+// How the player has arranged the two sheets.
+import ./geometry/pattern { Side }
+
+pub var is_apart = false
+
+// How far apart they're drawn, in percent. It's only between the ends while the slider is held.
+pub var gap = 0
+
+// The sheet that's on top, and takes the clicks, while the two are together.
+pub var top = Side.front
+
+// Notes are only made with the sheets apart, where they can be seen.
+pub var is_noting = false
+
+pub var pointed_at: Size? = none
+
+pub fn slide(apart: Bool) {
+  @is_apart = apart
+  @gap = if apart { 100 } else { 0 }
+  if not apart { @is_noting = false }
+}
+
+pub fn drag_to(percent: Int) { @gap = percent }
+
+// Sheets that have been moved at all glide the rest of the way.
+pub fn let_go() {
+  slide(if @is_apart { @gap == 100 } else { @gap > 0 })
+}
+
+pub fn turn_to(side: Side) { @top = side }
+
+pub fn toggle_noting() {
+  @is_noting = not @is_noting
+  if @is_noting { slide(true) }
+}
+
+pub fn point_at(pane: Size?) { @pointed_at = pane }
