@@ -1,6 +1,7 @@
 @import "stet/look";
 @import "./styles/layout.css";
 @import "./styles/window.css";
+@import "./styles/room.css";
 @import "./styles/controls.css";
 
 @palette { color: #e0a93b; gray: cool }

@@ -77,3 +77,30 @@ test "erasing and starting over can be undone and redone" {
   tab.click("Redo")
   expect symbols_in(tab, 1) == [] and symbols_in(tab, 0) == ["heart"]
 }
+
+test "the last pane closes the sheets, and casts the window's colors on the floor" {
+  tab = open_tab("/")
+  tab.click("Apart")
+  solve(tab, 14)
+  expect tab.count(css(".sunlight")) == 0
+  color(tab, 14, "Ruby")
+  expect message(tab).starts_with("The sun comes through.") and tab.count(css(".apart")) == 0
+
+  // The first piece is patch A, and each of the others is cast in the color that it shows.
+  expect tab.attribute(css(".sunlight path:first-child"), "fill") == "#f4711c"
+  pieces = tab.count(css(".blend"))
+  expect tab.count(css(".sunlight path")) == pieces
+  for n in 1..=pieces {
+    expect tab.attribute(css(".sunlight path:nth-child({n})"), "fill")
+      == tab.attribute(css(".blend:nth-child({n + 1})"), "fill")
+  }
+}
+
+test "a finished window ignores a stray press, but can be undone" {
+  tab = open_tab("/")
+  solve(tab)
+  tab.fire_event(pane(14), "click")
+  expect tab.count(css(".sunlight")) == 1
+  tab.click("Undo")
+  expect tab.count(css(".sunlight")) == 0 and message(tab) == "14 of 15 panes colored."
+}

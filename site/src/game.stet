@@ -20,13 +20,15 @@ pub var remark: Remark? = none
 
 var history = undo.History<Board>.new()
 
+pub live is_finished = @board.is_finished()
 pub live can_undo = @history.can_undo()
 pub live can_redo = @history.can_redo()
 
 pub fn pick(chosen: Tool) { @tool = chosen }
 
-// Uses the tool that's in hand.
+// Uses the tool that's in hand. A finished window is safe from a stray click.
 pub fn touch(pane: Size) {
+  if @is_finished { return }
   match @tool {
     :glass(glass) if sheets.is_noting => note(pane, glass)
     :glass(glass) if @board.placed[pane] != glass => place(Move { pane, glass })
@@ -52,13 +54,18 @@ pub fn start_over() { change(it => it = Board(it.puzzle)) }
 
 fn change(make_change: fn(edit Board)) {
   @history.change(edit @board, it => make_change(edit it))
-  @remark = none
+  after_change()
 }
 
 pub fn step_back() {
-  if @history.undo(edit @board) { @remark = none }
+  if @history.undo(edit @board) { after_change() }
 }
 
 pub fn step_forward() {
-  if @history.redo(edit @board) { @remark = none }
+  if @history.redo(edit @board) { after_change() }
+}
+
+fn after_change() {
+  @remark = none
+  if @is_finished { sheets.slide(false) }
 }

@@ -31,7 +31,7 @@
 
 .rail {
   position: absolute;
-  top: 110%;
+  top: 104%;
   left: 50%;
   z-index: 2;
   translate: -50% -50%;
@@ -47,3 +47,5 @@
 .rail button { padding: 0.45rem 0.5rem; color: var(--muted-foreground); }
 .rail button:is(:hover, [aria-pressed="true"]) { color: var(--candle); }
 .rail input { width: 8rem; accent-color: var(--candle); cursor: ew-resize; }
+
+.finale b { display: block; font: 1.25rem var(--font-heading); color: var(--candle); }

@@ -13,9 +13,14 @@ pub view Message() {
       some(:no_room_for_notes) => <p>
         "Notes go on empty panes. Erase this one first, or turn Notes off."
       </p>
+      none if game.is_finished => <Finale/>
       none => <p>{advice()}</p>
     }
   </div>
+}
+
+view Finale() {
+  <p class="finale"><b>"The sun comes through."</b>" Every pane and every blend is right."</p>
 }
 
 fn advice() -> Text {
@@ -24,7 +29,7 @@ fn advice() -> Text {
     "Pick a glass, and mark the empty panes that it might go in. Notes show while the sheets are apart."
   } else if colored == 0 {
     "Color both sheets so that no two panes with an edge in common match. Each patch shows its two glasses, but not which is in front."
-  } else if colored == total and not game.board.is_finished() {
+  } else if colored == total {
     "Every pane has its glass, but a patch isn't the right blend yet. Look for the cross."
   } else {
     "{colored} of {total} panes colored."

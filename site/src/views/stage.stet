@@ -2,12 +2,20 @@
 import ../game
 import ../sheets
 import ./light { Light, Textures }
+import ./room { Gleam, Room, Sunlight }
 import ./sheet { Sheet }
 
 pub view Stage() {
-  <div class="stage" class.apart={sheets.is_apart} style.--gap={F64(sheets.gap) / 100.0}>
+  <div
+    class="stage"
+    class.apart={sheets.is_apart}
+    class.finished={game.is_finished}
+    style.--gap={F64(sheets.gap) / 100.0}
+  >
     <Textures/>
     <div class="window" key={game.id.slug()}>
+      <Room/>
+      if game.is_finished { <Sunlight/> } else { <Gleam/> }
       <Light/>
       <Sheet side={:front}/>
       <Sheet side={:back}/>
