@@ -1,10 +1,13 @@
 // The window that's being played, and all that the player can do to it.
+import router
+import storage
 import extra/undo
 import ./catalog { WindowId }
 import ./design { Design }
 import ./logic/board { Board }
 import ./logic/glass { Glass }
 import ./logic/rules { Move }
+import ./progress { Progress, Work }
 import ./sheets
 
 pub type Tool = glass(Glass) | eraser
@@ -12,9 +15,11 @@ pub type Tool = glass(Glass) | eraser
 // What the page has to say about the last thing that the player did.
 pub type Remark = refused(Move) | no_room_for_notes
 
-pub var id = catalog.first
+live saved = storage.slot("two-layers-of-glass", Progress {}, on.outside_change: catch_up())
+
+pub var id = starting_window()
 pub var design = Design(@id)
-pub var board = Board(@design.puzzle)
+pub var board = saved_board()
 pub var tool = Tool.glass(:ruby)
 pub var remark: Remark? = none
 
@@ -23,6 +28,34 @@ var history = undo.History<Board>.new()
 pub live is_finished = @board.is_finished()
 pub live can_undo = @history.can_undo()
 pub live can_redo = @history.can_redo()
+
+// The window in the address, or else the one that was played last.
+fn starting_window() -> WindowId {
+  slug = router.query("window") else @saved.value.latest
+  WindowId.from_slug(slug) else catalog.first
+}
+
+fn saved_board() -> Board { @saved.value.work_on(@id).replayed(@design.puzzle) }
+
+// Another tab has saved. If it changed this window, an Undo here would erase its work.
+fn catch_up() {
+  newest = saved_board()
+  if newest == @board { return }
+  @board = newest
+  @history.clear()
+  @remark = none
+}
+
+fn save() {
+  (slug, work) = (@id.slug(), Work.of(@board))
+  @saved.change(it => {
+    it.latest = slug
+    it.windows[slug] = work
+  })
+
+  // A reload then stays on this window, whatever another tab has played since.
+  router.replace("?window={slug}")
+}
 
 pub fn pick(chosen: Tool) { @tool = chosen }
 
@@ -67,5 +100,6 @@ pub fn step_forward() {
 
 fn after_change() {
   @remark = none
+  save()
   if @is_finished { sheets.slide(false) }
 }

@@ -1,0 +1,72 @@
+import test_tabs { css, open_tab }
+import ./playing { color, message, pane, solve, symbols_in }
+
+with test_tabs
+
+const key = "two-layers-of-glass"
+
+test "glass and notes are still there after a reload" {
+  tab = open_tab("/")
+  color(tab, 8, "Gold")
+  tab.click("Notes")
+  color(tab, 3, "Cobalt")
+  tab.reload()
+  expect tab.name_of(pane(8)) == "Back pane 1, gold"
+  expect tab.name_of(pane(3)) == "Front pane 4, maybe cobalt"
+}
+
+test "a finished window is still lit after a reload" {
+  tab = open_tab("/")
+  solve(tab)
+  tab.reload()
+  expect tab.count(css(".sunlight")) == 1
+}
+
+test "the address chooses the window, and a bad one gives the first" {
+  expect open_tab("/?window=rose-7").is_visible("Rose 7")
+  expect open_tab("/?window=rose-99").is_visible("Chapel 1")
+}
+
+test "the page comes back to the window that was played last" {
+  open_tab("/?window=lancet-2").click(pane(0))
+  tab = open_tab("/")
+  expect tab.is_visible("Lancet 2") and symbols_in(tab, 0) == ["heart"]
+}
+
+test "two tabs on one window share their work, and neither can undo the other's" {
+  (one, other) = (open_tab("/"), open_tab("/"))
+  color(one, 0, "Ruby")
+  color(other, 1, "Pearl")
+  expect message(one) == "2 of 15 panes colored." and message(other) == "2 of 15 panes colored."
+  expect one.is_disabled("Undo")
+}
+
+test "a tab on another window disturbs nothing" {
+  (one, other) = (open_tab("/"), open_tab("/?window=chapel-2"))
+  color(one, 0, "Ruby")
+  color(other, 1, "Pearl")
+  expect message(one) == "1 of 15 panes colored." and one.is_enabled("Undo")
+  one.reload()
+  expect one.is_visible("Chapel 1") and symbols_in(one, 0) == ["heart"]
+}
+
+test "saved work that breaks the rules is put right" {
+  tab = open_tab("/")
+  tab.store(
+    :local,
+    key,
+    `{"windows":{"chapel-1":{"placed":["ruby",null,"ruby"],"is_finished":true}}}`,
+  )
+  tab.reload()
+  expect message(tab) == "1 of 15 panes colored." and tab.count(css(".sunlight")) == 0
+  tab.store(:local, key, "not JSON")
+  tab.reload()
+  expect tab.count(css(".label .roundel")) == 0
+}
+
+test "the game goes on when nothing can be saved" {
+  tab = open_tab("/")
+  tab.set_storage_full(true)
+  solve(tab, 3)
+  expect message(tab) == "3 of 15 panes colored."
+}
