@@ -3,6 +3,7 @@
 @import "./styles/window.css";
 @import "./styles/room.css";
 @import "./styles/controls.css";
+@import "./styles/dialogs.css";
 
 @palette { color: #e0a93b; gray: cool }
 

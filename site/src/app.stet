@@ -1,15 +1,27 @@
+import icons { Icon }
 import widgets/tooltips
 import ./game
+import ./views/gallery { Gallery }
 import ./views/guide
 import ./views/stage { Stage }
 import ./views/tools
 import ./words
 
 view Page() {
+  var is_choosing = false
+
   <main class="game dark">
     <header>
       <h1>"Two Layers of Glass"</h1>
-      <p>{words.window_title(game.id)}</p>
+      <button
+        id="choose"
+        data-tip="Choose a window"
+        aria-haspopup="dialog"
+        on.click={@is_choosing = true}
+      >
+        <Icon name={icons.layout_grid}/>
+        {words.window_title(game.id)}
+      </button>
     </header>
     <Stage/>
     <div class="bench">
@@ -19,6 +31,7 @@ view Page() {
       <guide.Message/>
     </div>
     <guide.PatchList/>
+    if @is_choosing { <Gallery on.close={@is_choosing = false}/> }
     <tooltips.Tooltips/>
   </main>
 }

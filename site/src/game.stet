@@ -26,6 +26,7 @@ pub var remark: Remark? = none
 var history = undo.History<Board>.new()
 
 pub live is_finished = @board.is_finished()
+pub live next_window = @saved.value.unfinished_after(@id)
 pub live can_undo = @history.can_undo()
 pub live can_redo = @history.can_redo()
 
@@ -35,7 +36,20 @@ fn starting_window() -> WindowId {
   WindowId.from_slug(slug) else catalog.first
 }
 
-fn saved_board() -> Board { @saved.value.work_on(@id).replayed(@design.puzzle) }
+pub fn open(chosen: WindowId) {
+  if chosen == @id { return }
+  @id = chosen
+  @design = Design(chosen)
+  @board = saved_board()
+  @history.clear()
+  @remark = none
+  sheets.reset()
+  save()
+}
+
+pub fn work_on(window: WindowId) -> Work { @saved.value.work_on(window) }
+
+fn saved_board() -> Board { work_on(@id).replayed(@design.puzzle) }
 
 // Another tab has saved. If it changed this window, an Undo here would erase its work.
 fn catch_up() {

@@ -19,6 +19,13 @@ pub Progress is Json
 
 pub fn Progress.work_on(self, id: WindowId) -> Work { @windows.get(id.slug()) else Work {} }
 
+// The next window that's still to be finished, going round to the first after the last.
+pub fn Progress.unfinished_after(self, id: WindowId) -> WindowId? {
+  all = catalog.all()
+  at = try all.find(id)
+  (all[at + 1..] + all[..at]).first_where(other => not @work_on(other).is_finished)
+}
+
 pub fn Work.of(board: Board) -> Work {
   Work { placed: board.placed, notes: board.notes, is_finished: board.is_finished() }
 }

@@ -35,3 +35,9 @@ pub fn toggle_noting() {
 }
 
 pub fn point_at(pane: Size?) { @pointed_at = pane }
+
+pub fn reset() {
+  slide(false)
+  @top = :front
+  @pointed_at = none
+}

@@ -49,3 +49,4 @@
 .rail input { width: 8rem; accent-color: var(--candle); cursor: ew-resize; }
 
 .finale b { display: block; font: 1.25rem var(--font-heading); color: var(--candle); }
+.message .primary { margin-top: 0.6rem; }

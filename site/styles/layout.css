@@ -6,8 +6,8 @@
   background: var(--night);
 }
 
-.game > header { grid-area: header; padding: 1.25rem 1.25rem 0; }
-h1 { font-size: 1.7rem; font-weight: 500; color: var(--candle); }
+.game > header { grid-area: header; display: flex; flex-wrap: wrap; align-items: center; gap: 0.6rem 0.3rem; padding: 1.25rem 1.25rem 0; }
+h1 { width: 100%; font-size: 1.7rem; font-weight: 500; color: var(--candle); }
 
 .stage { grid-area: stage; position: relative; overflow: clip; container-type: size; }
 .bench { grid-area: bench; display: grid; gap: 0.9rem; padding: 1rem 1.25rem; }

@@ -21,6 +21,11 @@ pub view Message() {
 
 view Finale() {
   <p class="finale"><b>"The sun comes through."</b>" Every pane and every blend is right."</p>
+  if game.next_window is some(next) {
+    <button class="primary" on.click={game.open(next)}>"Next: {words.window_title(next)}"</button>
+  } else {
+    <p>"That was the last dark window. You've lit them all."</p>
+  }
 }
 
 fn advice() -> Text {
