@@ -17,7 +17,7 @@ pub fn Side.other(self) -> Side {
 pub data Pattern { frame: Frame, front: Sheet, back: Sheet }
 
 pub fn Pattern.new(frame: Frame, edit rng: Rng) -> Pattern {
-  folds: Size = rng.between(3, 6)
+  folds: Size = rng.between(4, 8)
   focus = if frame == :rose { Point {} } else { Point { y: sill * (1.1 * rng.float() - 0.1) } }
   front = cut_sheet(frame, :straight, folds, edit rng)
   Pattern { frame, front, back: cut_sheet(frame, :petals(focus), folds, edit rng) }
@@ -36,7 +36,7 @@ fn scatter(frame: Frame, opening: Polygon, folds: Size, edit rng: Rng) -> List<P
   match frame {
     :chapel => sites.mirrored(edit rng, opening, rng.between(7, 8))
     :lancet => sites.mirrored(edit rng, opening, rng.between(11, 13))
-    :rose => sites.rotated(edit rng, folds, 15.ceil_div(folds))
+    :rose => sites.rotated(edit rng, folds, 14.ceil_div(folds))
   }
 }
 

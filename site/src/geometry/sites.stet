@@ -22,14 +22,27 @@ pub fn mirrored(edit rng: Rng, opening: Polygon, count: Size) -> List<Point> {
   sites
 }
 
-// Sites for a rose, with one in the middle and `rings` of `folds` each around it.
+// Sites for a rose, with one in the middle and `rings` of `folds` each around it. A ring either
+// lies on the rose's spokes, or halfway between them, or comes with its mirror image.
 pub fn rotated(edit rng: Rng, folds: Size, rings: Size) -> List<Point> {
-  var sites: List<Point> = [Point {}]
-  for _ in 0..rings {
-    (angle, radius) = (tau * rng.float(), rose_radius * (0.3 + 0.65 * rng.float()))
-    for fold in 0..folds {
-      sites.push(polar(angle + tau * F64(fold) / F64(folds), radius))
+  wedge = tau / F64(folds)
+  var sites: List<Point> = [Point {}], left: Int = rings
+  while left > 0 {
+    radius = rose_radius * (0.3 + 0.65 * rng.float())
+    turn = 0.1 + 0.3 * rng.float()
+    turns: List<F64> = if left >= 2 and rng.chance(0.4) {
+      [turn, -turn]
+    } else {
+      [0.5 * F64(rng.below(2))]
     }
+
+    for offset in turns {
+      for fold in 0..folds {
+        sites.push(polar(wedge * (F64(fold) + offset) - tau / 4.0, radius))
+      }
+    }
+
+    left -= turns.size
   }
 
   sites
