@@ -3,6 +3,7 @@ import widgets/tooltips
 import ./game
 import ./views/gallery { Gallery }
 import ./views/guide
+import ./views/hints { HintButton }
 import ./views/stage { Stage }
 import ./views/tools
 import ./words
@@ -27,7 +28,7 @@ view Page() {
     <div class="bench">
       <tools.Palette/>
       <div class="row"><tools.SheetChoice/><tools.NotesSwitch/></div>
-      <div class="row"><tools.Corrections/></div>
+      <div class="row"><HintButton/><tools.Corrections/></div>
       <guide.Message/>
     </div>
     <guide.PatchList/>

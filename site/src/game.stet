@@ -6,6 +6,7 @@ import ./catalog { WindowId }
 import ./design { Design }
 import ./logic/board { Board }
 import ./logic/glass { Glass }
+import ./logic/hint { Hint, Step, hint_for }
 import ./logic/rules { Move }
 import ./progress { Progress, Work }
 import ./sheets
@@ -13,7 +14,7 @@ import ./sheets
 pub type Tool = glass(Glass) | eraser
 
 // What the page has to say about the last thing that the player did.
-pub type Remark = refused(Move) | no_room_for_notes
+pub type Remark = refused(Move) | no_room_for_notes | nudge(Hint) | explanation(Step)
 
 live saved = storage.slot("two-layers-of-glass", Progress {}, on.outside_change: catch_up())
 
@@ -29,6 +30,12 @@ pub live is_finished = @board.is_finished()
 pub live next_window = @saved.value.unfinished_after(@id)
 pub live can_undo = @history.can_undo()
 pub live can_redo = @history.can_redo()
+
+pub live hinted_pane: Size? = match @remark {
+  some(:nudge(hint)) => hint.pane()
+  some(:explanation(step)) => step.move.pane
+  else => none
+}
 
 // The window in the address, or else the one that was played last.
 fn starting_window() -> WindowId {
@@ -93,6 +100,23 @@ fn note(pane: Size, glass: Glass) {
     change(it => it.toggle_note(pane, glass))
   } else {
     @remark = :no_room_for_notes
+  }
+}
+
+// Each time that it's asked, the hint goes one stage further.
+pub fn ask_for_hint() {
+  match copy @remark {
+    some(:nudge(:mistake(pane))) => change(it => it.erase(pane))
+    some(:nudge(:step(step))) => {
+      if not step.panes_mentioned().is_empty() { sheets.slide(true) }
+      @remark = :explanation(step)
+    }
+    some(:explanation(step)) => place(step.move)
+    else => {
+      hint = hint_for(@board) else return
+      sheets.turn_to(@design.pattern.side_of(hint.pane()))
+      @remark = :nudge(hint)
+    }
   }
 }
 

@@ -3,6 +3,9 @@ import ./catalog { WindowId }
 import ./geometry/pattern { Pattern }
 import ./logic/board { Board }
 import ./logic/glass { Blend, Glass }
+import ./logic/hint { Step }
+import ./logic/rules { Rules }
+import ./logic/solver { Reason }
 
 pub fn capitalized(text: Str) -> Text { text[..1].upper_ascii() + text[1..] }
 
@@ -25,3 +28,33 @@ pub fn contents(board: Board, pane: Size) -> Text {
 }
 
 pub fn either(glasses: [Glass]) -> Text { glasses.map(glass => "{glass.name}").join(" or ") }
+
+// A sentence for each reason in a hint. Glasses that fail for the same reason share one.
+pub fn objections(step: Step, rules: Rules) -> List<Text> {
+  var by_reason = Map<Text, List<Glass>>()
+  for (glass, reason) in step.objections {
+    by_reason.get_or_insert(because(glass, reason, step, rules), []).push(glass)
+  }
+
+  by_reason.map((reason, glasses) => "Not {either(glasses)}: {reason}.")
+}
+
+fn because(glass: Glass, reason: Reason, step: Step, rules: Rules) -> Text {
+  match reason {
+    :blocked(:neighbor(_)) => "it shares an edge with a {glass.name} pane"
+    :blocked(:clue(index)) if rules.clues[index].blend.has(glass) =>
+      "patch {patch_letter(index)} gets its {glass.name} from the other sheet"
+    :blocked(:clue(index)) => "patch {patch_letter(index)} is {recipe(rules.clues[index].blend)}"
+    :dead_end([], stuck) => "no glass would fit {tag(step, stuck)}"
+    :dead_end(forced, stuck) => {
+      moves = forced.map(move => "{tag(step, move.pane)} to be {move.glass.name}").join(", then ")
+      "that would force {moves}, and no glass would fit {tag(step, stuck)}"
+    }
+  }
+}
+
+// A pane, by the number that the hint shows on it.
+fn tag(step: Step, pane: Size) -> Text {
+  index = step.panes_mentioned().find(pane) else panic("a dead end's panes are all mentioned")
+  "#{index + 1}"
+}

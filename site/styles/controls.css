@@ -49,4 +49,6 @@
 .rail input { width: 8rem; accent-color: var(--candle); cursor: ew-resize; }
 
 .finale b { display: block; font: 1.25rem var(--font-heading); color: var(--candle); }
-.message .primary { margin-top: 0.6rem; }
+.message button { margin-top: 0.6rem; }
+.message ul { margin: 0; padding: 0; list-style: none; }
+.message li + li { margin-top: 0.25rem; }

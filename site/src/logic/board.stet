@@ -14,10 +14,10 @@ pub type Board {
     every other in others { @placed[pane] is none or @placed[pane] != @placed[other] }
   }
 
-pub fn Board.new(puzzle: Puzzle) -> Board {
-  claim result.puzzle == puzzle and result.placed.all(glass => glass is none)
+pub fn Board.new(take puzzle: Puzzle) -> Board {
+  claim result.puzzle == old puzzle and result.placed.all(glass => glass is none)
 
-  Board { puzzle, placed: puzzle.rules.blank(), notes: List.filled(puzzle.rules.pane_count(), []) }
+  Board { placed: puzzle.rules.blank(), notes: List.filled(puzzle.rules.pane_count(), []), puzzle }
 }
 
 // The neighbors that already have this move's glass.

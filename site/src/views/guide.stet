@@ -2,6 +2,7 @@
 import ../game
 import ../sheets
 import ../words
+import ./hints { Explanation, GoOn, Nudge }
 import ./symbols { Badge }
 
 pub view Message() {
@@ -13,9 +14,12 @@ pub view Message() {
       some(:no_room_for_notes) => <p>
         "Notes go on empty panes. Erase this one first, or turn Notes off."
       </p>
+      some(:nudge(hint)) => <Nudge hint={hint}/>
+      some(:explanation(step)) => <Explanation step={step}/>
       none if game.is_finished => <Finale/>
       none => <p>{advice()}</p>
     }
+    <GoOn/>
   </div>
 }
 

@@ -4,6 +4,7 @@ import ../geometry/pattern { Side }
 import ../logic/glass { Glass }
 import ../sheets
 import ../words
+import ./hints { HintMarks }
 import ./svg
 import ./symbols { Badge, Mark, Roundel }
 
@@ -28,6 +29,7 @@ pub view Sheet(side: Side) {
         <Shadow side={side}/>
         for pane in @panes { <Label pane={pane}/> }
         for index in 0..game.design.patches.size { <ClueSign index={index}/> }
+        <HintMarks side={side}/>
       </g>
     </g>
   </svg>

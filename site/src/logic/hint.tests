@@ -1,0 +1,19 @@
+import random
+import ../catalog
+import ../design { Design }
+
+test "however far a player has got, and in whatever order, a hint rules out the other three" {
+  set_time_limit(5m)
+  puzzle = Design(each(catalog.all())).puzzle
+  var board = Board(puzzle), rng = random.new(puzzle.solution.size)
+  var order = List.filled_by(puzzle.solution.size, pane => Size(pane))
+  rng.shuffle(edit order)
+  for pane in order {
+    some(:step(step)) = hint_for(board) else panic("there's no mistake, and a pane is empty")
+    expect step.objections.map(((glass, _)) => glass)
+      == Glass.all.filter(it => it != step.move.glass)
+    board.place(Move { pane, glass: puzzle.solution[pane] })
+  }
+
+  expect hint_for(board) is none
+}

@@ -1,0 +1,63 @@
+// A hint comes in two parts. The first only points at a pane, and the second gives the reasoning.
+import icons { Icon }
+import ../game
+import ../geometry/pattern { Side }
+import ../logic/hint { Hint, Step }
+import ../words
+import ./svg
+
+pub view HintButton() {
+  <button disabled={game.is_finished} on.click={game.ask_for_hint()}>
+    <Icon name={icons.lightbulb}/>
+    "Hint"
+  </button>
+}
+
+pub view Nudge(hint: Hint) {
+  live side = game.design.pattern.side_of(hint.pane()).name
+
+  match hint {
+    :mistake(_) => <p>"The outlined pane on the {@side} sheet has the wrong glass."</p>
+    :step(_) => <p>"The outlined pane on the {@side} sheet can be worked out now."</p>
+  }
+}
+
+pub view Explanation(step: Step) {
+  <ul>
+    for line in words.objections(step, game.board.puzzle.rules) { <li>{line}</li> }
+  </ul>
+}
+
+// One button serves every stage, so that it keeps the focus.
+pub view GoOn() {
+  live label: Text? = match game.remark {
+    some(:nudge(:mistake(_))) => "Take it out"
+    some(:nudge(:step(_))) => "Explain"
+    some(:explanation(step)) => "Make it {step.move.glass.name}"
+    else => none
+  }
+
+  if @label is some(label) {
+    <button class="small" on.click={game.ask_for_hint()}>{label}</button>
+  }
+}
+
+// Outlines the pane that a hint is about, and numbers the others that it mentions.
+pub view HintMarks(side: Side) {
+  live pattern = game.design.pattern
+  live mentioned: List<Size> = if game.remark is some(:explanation(step)) {
+    step.panes_mentioned()
+  } else {
+    []
+  }
+
+  if game.hinted_pane is some(pane) and @pattern.side_of(pane) == side {
+    <path class="hinted" d={svg.path(@pattern.outline_of(pane))}/>
+  }
+  for i, pane in @mentioned if @pattern.side_of(pane) == side key pane {
+    <g class="tag" data-pane={pane} transform={svg.moved_to(game.design.labels[pane])}>
+      <rect x="-19" y="-19" width="38" height="38" rx="8"/>
+      <text y="8">"#{i + 1}"</text>
+    </g>
+  }
+}

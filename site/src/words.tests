@@ -1,0 +1,19 @@
+import ./logic/rules { Move }
+
+test "a dead end is told in order, and a pane keeps its number" {
+  step = Step {
+    move: Move { pane: 0, glass: :pearl },
+    objections: [
+      (:ruby, :blocked(:neighbor(3))),
+      (:gold, :dead_end([Move { pane: 7, glass: :ruby }, Move { pane: 2, glass: :cobalt }], 5)),
+      (:cobalt, :dead_end([], 2)),
+    ],
+  }
+
+  expect step.panes_mentioned() == [7, 2, 5]
+  expect objections(step, Rules(8, [])) == [
+    "Not ruby: it shares an edge with a ruby pane.",
+    "Not gold: that would force #1 to be ruby, then #2 to be cobalt, and no glass would fit #3.",
+    "Not cobalt: no glass would fit #2.",
+  ]
+}
