@@ -1,8 +1,10 @@
 import icons { Icon }
 import widgets/tooltips
 import ./game
+import ./keys
 import ./views/gallery { Gallery }
 import ./views/guide
+import ./views/help { Help }
 import ./views/hints { HintButton }
 import ./views/stage { Stage }
 import ./views/tools
@@ -10,18 +12,18 @@ import ./words
 
 view Page() {
   var is_choosing = false
+  var is_reading = false
 
-  <main class="game dark">
+  <main class="game dark" on.keydown={keys.press(event)}>
     <header>
       <h1>"Two Layers of Glass"</h1>
-      <button
-        id="choose"
-        data-tip="Choose a window"
-        aria-haspopup="dialog"
-        on.click={@is_choosing = true}
-      >
+      <button data-tip="Choose a window" aria-haspopup="dialog" on.click={@is_choosing = true}>
         <Icon name={icons.layout_grid}/>
         {words.window_title(game.id)}
+      </button>
+      <button class="ghost how" aria-haspopup="dialog" on.click={@is_reading = true}>
+        <Icon name={icons.circle_question_mark}/>
+        <span>"How to play"</span>
       </button>
     </header>
     <Stage/>
@@ -33,6 +35,7 @@ view Page() {
     </div>
     <guide.PatchList/>
     if @is_choosing { <Gallery on.close={@is_choosing = false}/> }
+    if @is_reading { <Help on.close={@is_reading = false}/> }
     <tooltips.Tooltips/>
   </main>
 }

@@ -86,8 +86,12 @@ pub fn touch(pane: Size) {
   match @tool {
     :glass(glass) if sheets.is_noting => note(pane, glass)
     :glass(glass) if @board.placed[pane] != glass => place(Move { pane, glass })
-    else => change(it => it.erase(pane))
+    else => erase(pane)
   }
+}
+
+pub fn erase(pane: Size) {
+  if not @is_finished { change(it => it.erase(pane)) }
 }
 
 fn place(move: Move) {
@@ -106,7 +110,7 @@ fn note(pane: Size, glass: Glass) {
 // Each time that it's asked, the hint goes one stage further.
 pub fn ask_for_hint() {
   match copy @remark {
-    some(:nudge(:mistake(pane))) => change(it => it.erase(pane))
+    some(:nudge(:mistake(pane))) => erase(pane)
     some(:nudge(:step(step))) => {
       if not step.panes_mentioned().is_empty() { sheets.slide(true) }
       @remark = :explanation(step)

@@ -14,6 +14,9 @@ pub var is_noting = false
 
 pub var pointed_at: Size? = none
 
+// The pane that had the focus last.
+pub var cursor: Size = 0
+
 pub fn slide(apart: Bool) {
   @is_apart = apart
   @gap = if apart { 100 } else { 0 }
@@ -36,8 +39,15 @@ pub fn toggle_noting() {
 
 pub fn point_at(pane: Size?) { @pointed_at = pane }
 
+// A pane that gets the focus brings its sheet to the top, so that it can be seen.
+pub fn visit(pane: Size, side: Side) {
+  @cursor = pane
+  @top = side
+}
+
 pub fn reset() {
   slide(false)
   @top = :front
   @pointed_at = none
+  @cursor = 0
 }

@@ -16,9 +16,26 @@ pub fn patch_letter(index: Size) -> Text { "ABCDEFGHIJKLMNOPQRSTUVWXYZ"[index..i
 pub fn recipe(blend: Blend) -> Text { "{blend.first.name} + {blend.second.name}" }
 
 // Each sheet's panes are counted from 1, from the top down.
+fn pane_number(pattern: Pattern, pane: Size) -> Int {
+  pane - pattern.panes_of(pattern.side_of(pane))[0] + 1
+}
+
 pub fn pane_name(pattern: Pattern, pane: Size) -> Text {
-  side = pattern.side_of(pane)
-  "{side.name} pane {pane - pattern.panes_of(side)[0] + 1}"
+  "{pattern.side_of(pane).name} pane {pane_number(pattern, pane)}"
+}
+
+// All that the drawing says about a pane, for someone who can't see it.
+pub fn surroundings(pattern: Pattern, rules: Rules, pane: Size) -> Text {
+  neighbors = rules.neighbors[pane].map(other => "{pane_number(pattern, other)}").join(", ")
+  var text = "Next to {neighbors}."
+  for index, clue in rules.clues {
+    partner = clue.partner(pane) else continue
+    text.add(
+      " Patch {patch_letter(index)}, {recipe(clue.blend)}, with {pane_name(pattern, partner)}."
+    )
+  }
+
+  text
 }
 
 pub fn contents(board: Board, pane: Size) -> Text {

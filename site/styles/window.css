@@ -57,6 +57,7 @@
 /* Panes */
 .pane { fill: transparent; cursor: pointer; outline: none; -webkit-tap-highlight-color: transparent; }
 .glazing.active .pane, .apart .pane { pointer-events: fill; }
+.pane:focus-visible { fill: #fff3; stroke: #fff; stroke-width: 13; stroke-linejoin: round; }
 @media (hover: hover) { .pane:hover { fill: #fff3; } }
 
 .clash { fill: none; stroke: var(--alarm); stroke-width: 8; stroke-linecap: round; animation: flare 0.3s 3 alternate; }

@@ -1,6 +1,7 @@
 // One sheet of the window.
 import ../game
 import ../geometry/pattern { Side }
+import ../keys
 import ../logic/glass { Glass }
 import ../sheets
 import ../words
@@ -20,7 +21,7 @@ pub view Sheet(side: Side) {
     aria-label="{words.capitalized(side.name)} sheet"
   >
     <OwnGlass side={side}/>
-    for pane in @panes { <Pane pane={pane}/> }
+    for pane in @panes { <Pane pane={pane} side={side}/> }
     <g aria-hidden="true">
       <path class="lead" d={@leads}/>
       <path class="rim" d={svg.path(game.id.frame.outline())}/>
@@ -62,7 +63,7 @@ view Shadow(side: Side) {
   }
 }
 
-view Pane(pane: Size) {
+view Pane(pane: Size, side: Side) {
   live name = words.capitalized(words.pane_name(game.design.pattern, pane))
 
   <path
@@ -71,7 +72,11 @@ view Pane(pane: Size) {
     d={outline_of(pane)}
     role="button"
     aria-label="{@name}, {words.contents(game.board, pane)}"
+    aria-description={words.surroundings(game.design.pattern, game.board.puzzle.rules, pane)}
+    tabindex={if keys.tab_stop(side) == pane { 0 } else { -1 }}
     on.click={game.touch(pane)}
+    on.keydown={keys.press_on(pane, event)}
+    on.focus={sheets.visit(pane, side)}
     on.pointerenter={sheets.point_at(pane)}
     on.pointerleave={sheets.point_at(none)}
   />

@@ -22,11 +22,13 @@ pub view Mark(glass: Glass, x: F64 = 0.0, y: F64 = 0.0, scale: F64 = 1.0) {
 }
 
 // A dark disc, ringed with the blend's color, that has the symbols of its two glasses.
-pub view Badge(blend: Blend, letter: Str, standing: Standing = :open) {
+pub view Badge(blend: Blend, letter: Str = "", standing: Standing = :open) {
+  live y = if letter.is_empty() { 0.0 } else { 4.0 }
+
   <circle class="disc" r={badge_radius - 1.5} stroke={blend.color}/>
   <text y="-7.5">{letter}</text>
-  <Mark glass={blend.first} x={-9.0} y={4.0} scale={0.85}/>
-  <Mark glass={blend.second} x={9.0} y={4.0} scale={0.85}/>
+  <Mark glass={blend.first} x={-9.0} y={@y} scale={0.85}/>
+  <Mark glass={blend.second} x={9.0} y={@y} scale={0.85}/>
   if standing != :open {
     <g class="verdict" transform="translate(15 -17)">
       <circle r="8"/>

@@ -1,0 +1,84 @@
+import test_tabs { css, open_tab, role }
+import ./playing { message, pane, solve, symbols_in }
+
+with test_tabs
+
+test "the arrows move about a sheet, and Enter and Delete work on a pane" {
+  tab = open_tab("/")
+  tab.focus(pane(0))
+  for (key, reached) in [
+    ("down", 3), ("up", 0), ("left", 7), ("right", 0), ("right", 1), ("right", 2),
+  ] {
+    tab.press(key)
+    expect tab.is_focused(pane(reached))
+  }
+
+  tab.press("3")
+  tab.press("enter")
+  expect symbols_in(tab, 2) == ["moon"]
+  tab.press("delete")
+  expect symbols_in(tab, 2) == []
+  tab.press("ctrl+z")
+  expect symbols_in(tab, 2) == ["moon"]
+  tab.press("ctrl+shift+z")
+  expect symbols_in(tab, 2) == []
+}
+
+test "each number picks the glass that it says" {
+  tab = open_tab("/")
+  for (key, name) in [
+    ("4", "Pearl"), ("2", "Gold"), ("e", "Erase"), ("3", "Cobalt"), ("1", "Ruby"),
+  ] {
+    tab.press(key)
+    expect tab.texts(css(".glasses [aria-pressed=true]")) == [name]
+  }
+}
+
+test "F and Tab go to the other sheet, and bring it to the top" {
+  tab = open_tab("/")
+  tab.focus(pane(5))
+  tab.press("f")
+  expect tab.is_focused(pane(13)) and tab.count(css(".back.active")) == 1
+  tab.press("shift+tab")
+  expect tab.is_focused(pane(0)) and tab.count(css(".front.active")) == 1
+}
+
+test "S slides, N takes up the pencil, and H goes to the pane that it hints at" {
+  tab = open_tab("/")
+  tab.press("s")
+  expect tab.value("Slide the sheets") == "100"
+  tab.press("n")
+  tab.press("h")
+  tab.press("space")
+  expect tab.name_of(pane(8)) == "Back pane 1, maybe ruby"
+}
+
+test "holding Enter doesn't make a pane flicker" {
+  tab = open_tab("/")
+  tab.focus(pane(0))
+  tab.key_down("enter")
+  tab.key_repeat("enter")
+  expect symbols_in(tab, 0) == ["heart"]
+}
+
+test "Delete leaves a finished window alone" {
+  tab = open_tab("/")
+  solve(tab)
+  tab.press_in(pane(3), "delete")
+  expect tab.count(css(".sunlight")) == 1
+}
+
+test "a pane tells a screen reader its neighbors and its patches" {
+  expect open_tab("/").attribute(pane(8), "aria-description")
+    == "Next to 2, 3, 4. Patch A, ruby + gold, with front pane 1. Patch B, gold + pearl, with front pane 2."
+}
+
+test "the help lists the ten blends, and the game ignores keys while it's open" {
+  tab = open_tab("/")
+  tab.click("How to play")
+  expect tab.count(css(".chart li")) == 10
+  expect tab.texts(css(".chart li:nth-child(6) :is(b, small)")) == ["Green", "gold + cobalt"]
+  tab.press("s")
+  tab.press("escape")
+  expect tab.count(role(:dialog)) == 0 and tab.value("Slide the sheets") == "0"
+}

@@ -1,0 +1,51 @@
+// How to play.
+import icons { Icon }
+import widgets/dialog
+import widgets/shortcuts
+import ../keys
+import ../logic/glass { Blend }
+import ../words
+import ./symbols { Badge }
+
+pub view Help(on.close) {
+  <dialog.Dialog class="help" aria-label="How to play" on.close={on.close()}>
+    <header class="row">
+      <h2>"How to play"</h2>
+      <button class="ghost icon end" aria-label="Close" on.click={on.close()}>
+        <Icon name={icons.x}/>
+      </button>
+    </header>
+    <p>
+      "The window is two sheets of glass, one behind the other. Give every pane on both a color."
+    </p>
+    <ol>
+      <li>
+        <b>"Neighbors differ."</b>
+        " Two panes that share an edge on one sheet never match. Meeting at a corner doesn't count, and nor does lying one behind the other."
+      </li>
+      <li>
+        <b>"Patches blend."</b>
+        " A lettered patch is where a front pane crosses a back one. It shows their two glasses, but not which sheet has which."
+      </li>
+    </ol>
+    <p>
+      "Every window has just one answer, and you never have to guess. A good start is a pane with two patches in it, since it must have a glass that's in both."
+    </p>
+    <h3>"The ten blends"</h3>
+    <ul class="chart">
+      for blend in Blend.all {
+        <li>
+          <svg viewBox="-34 -30 68 60" aria-hidden="true">
+            <rect x="-34" y="-30" width="68" height="60" rx="8" fill={blend.color}/>
+            <g class="clue"><Badge blend={blend}/></g>
+          </svg>
+          <b>{words.capitalized(blend.name)}</b>
+          <small>{words.recipe(blend)}</small>
+        </li>
+      }
+    </ul>
+    <h3>"Keys"</h3>
+    <p>"Tab to a sheet, and move with the arrows. Enter colors a pane, and Delete empties it."</p>
+    <shortcuts.Sheet commands={keys.commands}/>
+  </dialog.Dialog>
+}
