@@ -15,7 +15,7 @@ view Page() {
   var is_reading = false
 
   <main class="game dark" on.keydown={keys.press(event)}>
-    <header>
+    <header id="top">
       <h1>"Two Layers of Glass"</h1>
       <button data-tip="Choose a window" aria-haspopup="dialog" on.click={@is_choosing = true}>
         <Icon name={icons.layout_grid}/>
@@ -29,8 +29,12 @@ view Page() {
     <Stage/>
     <div class="bench">
       <tools.Palette/>
-      <div class="row"><tools.SheetChoice/><tools.NotesSwitch/></div>
-      <div class="row"><HintButton/><tools.Corrections/></div>
+      <div class="buttons">
+        <tools.SheetChoice/>
+        <tools.NotesSwitch/>
+        <HintButton/>
+        <tools.Corrections/>
+      </div>
       <guide.Message/>
     </div>
     <guide.PatchList/>

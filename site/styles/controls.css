@@ -15,7 +15,8 @@
 .glasses button:hover { background: #ffffff0d; }
 .glasses button[aria-pressed="true"] { background: #ffffff14; box-shadow: inset 0 0 0 2px var(--candle); color: #fff; }
 
-.corrections { --gap: 0; gap: 0; margin-inline-start: auto; }
+.buttons { display: flex; flex-wrap: wrap; align-items: center; gap: 0.5rem 0.4rem; }
+.corrections { display: flex; }
 
 .message { min-height: 5.6rem; padding: 0.7rem 0.85rem; border-radius: var(--radius); background: #ffffff0b; }
 .message .refusal { color: var(--alarm); }

@@ -18,20 +18,20 @@
 
 /* Lead. The sheet that's underneath shows as thin lines. */
 .lead, .rim { fill: none; stroke: var(--lead); stroke-linejoin: round; }
-.lead { stroke-width: calc(2px + 4.5px * var(--gap)); opacity: calc(0.6 + var(--gap)); }
+.lead { stroke-width: calc(2px + 4.5px * var(--apart)); opacity: calc(0.6 + var(--apart)); }
 .rim { stroke-width: 11; }
 .glazing.active { z-index: 1; }
 .glazing.active .lead { stroke-width: 6.5; opacity: 1; }
-.glazing:not(.active) .signs { opacity: var(--gap); }
+.glazing:not(.active) .signs { opacity: var(--apart); }
 
-/* Sliding. --gap runs from 0, with the sheets together, to 1. */
+/* Sliding. --apart runs from 0, with the sheets together, to 1. */
 .stage { --glide: 0.55s cubic-bezier(0.3, 0, 0.2, 1); }
 .stage:has(.rail input:active) { --glide: 0.1s linear; }
 .layer, .own, .lead, .signs { transition: translate var(--glide), opacity var(--glide), stroke-width var(--glide); }
-.glazing.front { translate: calc(-49% * var(--gap)) 0; }
-.glazing.back { translate: calc(49% * var(--gap)) 0; }
-.own { opacity: min(1, 3 * var(--gap)); }
-.blends { opacity: max(0, 1 - 3 * var(--gap)); }
+.glazing.front { translate: calc(-49% * var(--apart)) 0; }
+.glazing.back { translate: calc(49% * var(--apart)) 0; }
+.own { opacity: min(1, 3 * var(--apart)); }
+.blends { opacity: max(0, 1 - 3 * var(--apart)); }
 .caption { fill: var(--candle); font: 24px var(--font-heading); text-anchor: middle; }
 .shadow { fill: #fff2; stroke: #fff; stroke-width: 2.5; stroke-dasharray: 7 6; }
 .note .mark { stroke: var(--lead); stroke-width: 3; paint-order: stroke; stroke-linejoin: round; }

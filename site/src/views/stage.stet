@@ -6,11 +6,26 @@ import ./room { Gleam, Room, Sunlight }
 import ./sheet { Sheet }
 
 pub view Stage() {
+  // On a phone, a pane on the lower sheet may be out of sight. This waits for the sheets to glide.
+  task show_hinted_pane {
+    restart on game.hinted_pane, sheets.is_apart
+
+    pane = game.hinted_pane else return
+    await sleep(600ms)
+    Window.scroll_into_view("pane-{pane}")
+  }
+
+  task show_whole_window {
+    restart on game.is_finished, game.id
+
+    Window.scroll_into_view("top")
+  }
+
   <div
     class="stage"
     class.apart={sheets.is_apart}
     class.finished={game.is_finished}
-    style.--gap={F64(sheets.gap) / 100.0}
+    style.--apart={F64(sheets.gap) / 100.0}
   >
     <Textures/>
     <div class="window" key={game.id.slug()}>

@@ -49,7 +49,7 @@ pub view NotesSwitch() {
 }
 
 pub view Corrections() {
-  <div class="row corrections">
+  <div class="corrections">
     <button
       class="ghost icon"
       aria-label="Undo"

@@ -1,0 +1,65 @@
+// These need a real layout, so they run in Chromium.
+import test_tabs { BrowserTab, css, open_blank_tab, wait }
+import ../playing { pane, solve, symbols_in }
+
+with test_tabs
+
+fn phone(width: Int = 390, height: Int = 800) -> BrowserTab {
+  tab = open_blank_tab()
+  tab.add_touch_screen()
+  tab.resize(width, height)
+  tab.visit("/")
+  tab
+}
+
+fn is_above_the_controls(tab: BrowserTab, target: Str) -> Bool {
+  box = tab.bounding_box(target)
+  box.y >= 0.0 and box.y + box.height <= tab.bounding_box(css(".bench")).y
+}
+
+test "the sheets part without overlapping, and stay on the stage, at every size" {
+  set_time_limit(2m)
+  (width, height) = each((320, 640), (390, 800), (844, 390), (820, 1180), (1440, 900))
+  tab = phone(width, height)
+  tab.visit("/?window=rose-1")
+  tab.click("Apart")
+  wait(1s)
+  (stage, rims) = (tab.bounding_box(css(".stage")), tab.bounding_boxes(css(".rim")))
+  expect not rims[0].overlaps(rims[1]) and not tab.overflows_horizontally(css("html"))
+  for rim in rims {
+    expect rim.x >= stage.x and rim.x + rim.width <= stage.x + stage.width
+    expect rim.y >= stage.y and rim.y + rim.height <= stage.y + stage.height
+  }
+}
+
+test "a tap lands on the sheet that's on top" {
+  tab = phone()
+  for side in ["Front", "Back"] {
+    tab.tap(side)
+    box = tab.bounding_box(css(".window"))
+    tab.finger_down(css(".stage"), box.x + 0.3 * box.width, 0.85 * box.height)
+    tab.finger_up()
+  }
+
+  expect symbols_in(tab, 5) == ["heart"] and symbols_in(tab, 13) == ["heart"]
+}
+
+test "on a phone, a hint on the lower sheet is scrolled into sight" {
+  tab = phone()
+  tab.click("Apart")
+  wait(1s)
+  expect not is_above_the_controls(tab, pane(8))
+  tab.click("Hint")
+  wait(2s)
+  expect is_above_the_controls(tab, pane(8))
+}
+
+test "on a phone, the finished window and its light are both in sight" {
+  set_time_limit(2m)
+  tab = phone()
+  tab.click("Apart")
+  solve(tab)
+  wait(4s)
+  expect is_above_the_controls(tab, css(".front .rim"))
+  expect is_above_the_controls(tab, css(".sunlight g"))
+}
