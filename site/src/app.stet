@@ -1,4 +1,5 @@
 import icons { Icon }
+import site
 import widgets/tooltips
 import ./game
 import ./keys
@@ -9,6 +10,8 @@ import ./views/hints { HintButton }
 import ./views/stage { Stage }
 import ./views/tools
 import ./words
+
+const config = site.Config { base: "./" }
 
 view Page() {
   var is_choosing = false

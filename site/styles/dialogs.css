@@ -1,5 +1,5 @@
-dialog { color-scheme: dark; }
-dialog h2 { font-size: 1.4rem; font-weight: 500; color: var(--candle); }
+dialog { background: #191823; }
+dialog h2 { font: 500 1.5rem var(--font-heading); color: var(--candle); }
 dialog.gallery { width: min(52rem, 100vw - 1rem); max-width: none; }
 
 .miniatures { display: grid; grid-template-columns: repeat(6, 1fr); gap: 0.3rem; margin-top: 0.75rem; }

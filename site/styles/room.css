@@ -4,7 +4,7 @@
 
 .stonework { opacity: calc(1 - var(--apart)); }
 .hood { fill: #5a5566; stroke: #1d1b25; stroke-width: 3; }
-.joints { fill: none; stroke: #2f2c39; stroke-width: 24; stroke-dasharray: 0.04 0.96; }
+.joints { fill: none; stroke: #2f2c39; stroke-width: 2.5; }
 .reveal { fill: #403c4b; stroke: #736d80; stroke-width: 2; }
 
 .gleam { fill: #b9c8f0; opacity: calc(0.09 * (1 - var(--apart))); filter: blur(6px); }

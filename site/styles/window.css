@@ -14,7 +14,7 @@
 /* Glass */
 .unglazed { fill: var(--unglazed); }
 .tint { opacity: 0.45; }
-.grain { filter: url(#grain); }
+.grain { fill: url(#grain); }
 
 /* Lead. The sheet that's underneath shows as thin lines. */
 .lead, .rim { fill: none; stroke: var(--lead); stroke-linejoin: round; }

@@ -37,20 +37,3 @@ pub view Piece(piece: Overlap, placed: [Glass?]) {
     else => {}
   }
 }
-
-// What makes flat color look like glass. The drawings refer to these by their ids.
-pub view Textures() {
-  <svg class="textures" aria-hidden="true">
-    <radialGradient id="sheen" cx="0.42" cy="0.36" r="0.8">
-      <stop offset="0" stop-color="#fff" stop-opacity="0.2"/>
-      <stop offset="0.5" stop-color="#fff" stop-opacity="0"/>
-      <stop offset="0.5" stop-color="#000" stop-opacity="0"/>
-      <stop offset="1" stop-color="#000" stop-opacity="0.24"/>
-    </radialGradient>
-    <filter id="grain" x="0" y="0" width="1" height="1">
-      <feTurbulence type="fractalNoise" baseFrequency="0.05 0.014" numOctaves="3" seed="7"/>
-      <feColorMatrix values="0 0 0 0 1  0 0 0 0 1  0 0 0 0 1  0.5 0 0 0 -0.2"/>
-      <feComposite in2="SourceGraphic" operator="in"/>
-    </filter>
-  </svg>
-}

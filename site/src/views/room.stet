@@ -36,12 +36,18 @@ pub view Room() {
 view Stonework(frame: Frame) {
   <svg class="layer stonework" viewBox={svg.window_box} aria-hidden="true">
     <path class="hood" d={svg.path(frame.outline(38.0))}/>
-    <path class="joints" d={svg.path(frame.outline(26.0))} pathLength="26"/>
+    <path class="joints" d={joints(frame)}/>
     <path class="reveal" d={svg.path(frame.outline(14.0))}/>
     if frame != :rose {
       <rect class="hood" x="-280" y={sill + 14.0} width="560" height="26" rx="3"/>
     }
   </svg>
+}
+
+// The joints between the stones of the arch, at every other corner of its outline.
+fn joints(frame: Frame) -> Text {
+  (inner, outer) = (frame.outline(14.0).corners, frame.outline(38.0).corners)
+  List.filled_by(inner.size / 2, i => "M{svg.points([inner[2 * i], outer[2 * i]])}").join("")
 }
 
 // Until the window is finished, it lets in only a pale gleam.

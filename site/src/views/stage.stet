@@ -1,9 +1,10 @@
 // The window in its wall.
 import ../game
 import ../sheets
-import ./light { Light, Textures }
+import ./light { Light }
 import ./room { Gleam, Room, Sunlight }
 import ./sheet { Sheet }
+import ./textures { Textures }
 
 pub view Stage() {
   // On a phone, a pane on the lower sheet may be out of sight. This waits for the sheets to glide.
