@@ -24,9 +24,9 @@ view Page() {
         <Icon name={icons.layout_grid}/>
         {words.window_title(game.id)}
       </button>
-      <button class="ghost how" aria-haspopup="dialog" on.click={@is_reading = true}>
+      <button class="ghost" aria-haspopup="dialog" on.click={@is_reading = true}>
         <Icon name={icons.circle_question_mark}/>
-        <span>"How to play"</span>
+        <span class="word">"How to play"</span>
       </button>
     </header>
     <Stage/>

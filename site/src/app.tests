@@ -104,3 +104,11 @@ test "a finished window ignores a stray press, but can be undone" {
   tab.click("Undo")
   expect tab.count(css(".sunlight")) == 0 and message(tab) == "14 of 15 panes colored."
 }
+
+test "someone who fills one sheet is pointed to the other" {
+  tab = open_tab("/")
+  solve(tab, 8)
+  expect message(tab) == "This sheet is full. Turn to the back, or slide the two apart."
+  tab.click("Apart")
+  expect message(tab) == "8 of 15 panes colored."
+}

@@ -16,6 +16,7 @@
 .glasses button[aria-pressed="true"] { background: #ffffff14; box-shadow: inset 0 0 0 2px var(--candle); color: #fff; }
 
 .buttons { display: flex; flex-wrap: wrap; align-items: center; gap: 0.5rem 0.4rem; }
+.buttons > button { flex: auto; }
 .corrections { display: flex; }
 
 .message { min-height: 5.6rem; padding: 0.7rem 0.85rem; border-radius: var(--radius); background: #ffffff0b; }

@@ -35,6 +35,7 @@
   .message button { margin-top: 0.3rem; }
   .glasses button { padding: 0.25rem 0 0.15rem; gap: 0; }
   .glasses button > :is(svg, .eraser) { width: 2.3rem; height: 2.3rem; }
+  .buttons > button { flex: none; }
   .corrections { margin-inline-start: auto; }
 
   /* The glass is put away at the end, to uncover the floor. */
@@ -47,11 +48,12 @@
 @media (max-width: 30rem) {
   .rail { padding-block: 0; font-size: 0.85rem; }
   .rail input { width: 6rem; }
-  .how span { position: absolute; width: 1px; overflow: hidden; clip-path: inset(50%); white-space: nowrap; }
+  /* Only a screen reader gets the words beside these icons. */
+  .word { position: absolute; width: 1px; overflow: hidden; clip-path: inset(50%); white-space: nowrap; }
   .buttons { column-gap: 0.25rem; }
   .buttons > button > svg { display: none; }
-  .buttons button:not(.icon) { padding-inline: 0.55rem; font-size: 0.85rem; }
-  .buttons .icon { width: 2.3rem; min-width: 0; }
+  .buttons button { padding-inline: 0.55rem; font-size: 0.85rem; }
+  .corrections button { min-width: 2.3rem; }
 }
 
 /* On a short screen, the whole column of controls scrolls past the stage. */

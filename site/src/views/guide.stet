@@ -34,12 +34,15 @@ view Finale() {
 
 fn advice() -> Text {
   (colored, total) = (game.board.colored_count(), game.board.placed.size)
+  on_top = game.design.pattern.panes_of(sheets.top)
   if sheets.is_noting {
     "Pick a glass, and mark the empty panes that it might go in. Notes show while the sheets are apart."
   } else if colored == 0 {
-    "Color both sheets so that no two panes with an edge in common match. Each patch shows its two glasses, but not which is in front."
+    "Pick a glass, then a pane. Color both sheets so that panes sharing an edge differ. A patch shows two glasses, but not which sheet has which."
   } else if colored == total {
     "Every pane has its glass, but a patch isn't the right blend yet. Look for the cross."
+  } else if not sheets.is_apart and on_top.all(pane => game.board.placed[pane] is not none) {
+    "This sheet is full. Turn to the {sheets.top.other().name}, or slide the two apart."
   } else {
     "{colored} of {total} panes colored."
   }

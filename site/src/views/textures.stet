@@ -36,7 +36,13 @@ pub view Textures() {
       <stop offset="0" stop-color="#fff" stop-opacity="0.085"/>
       <stop offset="1" stop-color="#fff" stop-opacity="0"/>
     </radialGradient>
-    <pattern id="grain" width={tile} height={tile} patternUnits="userSpaceOnUse" patternTransform="rotate(18)">
+    <pattern
+      id="grain"
+      width={tile}
+      height={tile}
+      patternUnits="userSpaceOnUse"
+      patternTransform="rotate(18)"
+    >
       <g fill="url(#streak)"><Flaws flaws={flaws(70, 13.0, 55.0)}/></g>
       <g fill="#fff" opacity="0.2"><Flaws flaws={flaws(45, 1.5, 2.4)}/></g>
     </pattern>

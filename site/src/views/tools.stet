@@ -50,32 +50,17 @@ pub view NotesSwitch() {
 
 pub view Corrections() {
   <div class="corrections">
-    <button
-      class="ghost icon"
-      aria-label="Undo"
-      data-tip="Undo"
-      disabled={not game.can_undo}
-      on.click={game.step_back()}
-    >
+    <button class="ghost" disabled={not game.can_undo} on.click={game.step_back()}>
       <Icon name={icons.undo_2}/>
+      <span class="word">"Undo"</span>
     </button>
-    <button
-      class="ghost icon"
-      aria-label="Redo"
-      data-tip="Redo"
-      disabled={not game.can_redo}
-      on.click={game.step_forward()}
-    >
+    <button class="ghost" disabled={not game.can_redo} on.click={game.step_forward()}>
       <Icon name={icons.redo_2}/>
+      <span class="word">"Redo"</span>
     </button>
-    <button
-      class="ghost icon"
-      aria-label="Start over"
-      data-tip="Start over"
-      disabled={game.board.is_untouched()}
-      on.click={game.start_over()}
-    >
+    <button class="ghost" disabled={game.board.is_untouched()} on.click={game.start_over()}>
       <Icon name={icons.rotate_ccw}/>
+      <span class="word">"Start over"</span>
     </button>
   </div>
 }
