@@ -112,3 +112,28 @@ test "someone who fills one sheet is pointed to the other" {
   tab.click("Apart")
   expect message(tab) == "8 of 15 panes colored."
 }
+
+test "each patch is drawn in its blend, with the same two symbols on both sheets" {
+  tab = open_tab("/")
+  expected = [
+    ("#f4711c", "heart", "star"),
+    ("#f8ec96", "star", "ring"),
+    ("#27a557", "star", "moon"),
+    ("#7cc4f6", "moon", "ring"),
+    ("#9340c8", "heart", "moon"),
+  ]
+
+  for i, (fill, left, right) in expected {
+    expect tab.attribute(css(".patch:nth-child({i + 2})"), "fill") == fill
+    for side in ["front", "back"] {
+      badge = ".{side} .clues > :nth-child({i + 1})"
+      expect tab.attribute(css("{badge} > path:first-of-type"), "data-symbol") == left
+      expect tab.attribute(css("{badge} > path:last-of-type"), "data-symbol") == right
+    }
+  }
+}
+
+test "nothing that's pressed at random breaks the page" {
+  set_time_limit(3m)
+  open_tab(each("/", "/?window=rose-2")).run_random_steps(80)
+}

@@ -80,6 +80,16 @@ test "every window is drawn as its rules say, and has a few clues and one soluti
   expect 2 * design.patches.size < design.pattern.pane_count()
 }
 
-test "a window is the same each time that it's made" {
-  expect Design(catalog.first).puzzle.rules == Design(catalog.first).puzzle.rules
+// People's saved work, and their links, name a window and trust it to stay as it was. If you mean
+// to change the windows, change the storage key in game.stet along with this number.
+test "no window has changed" {
+  set_time_limit(5m)
+  var digest = 0
+  for id in catalog.all() {
+    for clue in Design(id).puzzle.rules.clues {
+      digest = (digest * 31 + clue.front * 400 + clue.back * 10 + Int(clue.blend)) % 1_000_000_007
+    }
+  }
+
+  expect digest == 469_178_361
 }

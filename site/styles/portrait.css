@@ -1,6 +1,6 @@
 /* On a tall screen, the back sheet slides down, and the controls stay at the bottom. */
 @media (orientation: portrait) {
-  html { scroll-padding-bottom: 15rem; }
+  .pane { scroll-margin-block: 1rem 15rem; }
   .game { display: flex; flex-direction: column; height: auto; min-height: 100dvh; }
   .game > header { flex-wrap: nowrap; padding: 0.4rem 0.4rem 0.4rem 0.8rem; }
   .game > header button { flex: none; }

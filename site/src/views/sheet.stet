@@ -29,7 +29,9 @@ pub view Sheet(side: Side) {
         <Refusal side={side}/>
         <Shadow side={side}/>
         for pane in @panes { <Label pane={pane}/> }
-        for index in 0..game.design.patches.size { <ClueSign index={index}/> }
+        <g class="clues">
+          for index in 0..game.design.patches.size { <ClueSign index={index}/> }
+        </g>
         <HintMarks side={side}/>
       </g>
     </g>

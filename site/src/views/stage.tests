@@ -63,3 +63,19 @@ test "on a phone, the finished window and its light are both in sight" {
   expect is_above_the_controls(tab, css(".front .rim"))
   expect is_above_the_controls(tab, css(".sunlight g"))
 }
+
+test "a tap on each badge reaches that patch's two panes" {
+  set_time_limit(2m)
+  tab = phone()
+  for i, (front, back) in [(0, 8), (1, 8), (3, 9), (5, 13), (6, 14)] {
+    for side in ["Front", "Back"] {
+      tab.tap(side)
+      badge = tab.bounding_box(css(".front .clues > :nth-child({i + 1}) .disc"))
+      tab.finger_down(css(".game"), badge.x + badge.width / 2.0, badge.y + badge.height / 2.0)
+      tab.finger_up()
+    }
+
+    expect symbols_in(tab, front) == ["heart"] and symbols_in(tab, back) == ["heart"]
+    tab.tap("Start over")
+  }
+}
