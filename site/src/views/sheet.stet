@@ -47,7 +47,7 @@ view OwnGlass(side: Side) {
       <path
         class="stain"
         d={outline_of(pane)}
-        fill={game.board.placed[pane]?.color else "#4a5266"}
+        fill={game.board.placed[pane]?.color else "var(--unglazed)"}
       />
       <path d={outline_of(pane)} fill="url(#sheen)"/>
     }
