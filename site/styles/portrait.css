@@ -60,6 +60,4 @@
 @media (orientation: landscape) and (max-height: 40rem) {
   .game { height: auto; min-height: 100dvh; }
   .stage { position: sticky; top: 0; height: 100dvh; }
-  .window { --size: min(49cqw, 82cqh); top: 3cqh; }
-  .finished:not(.apart) .window { --size: min(49cqw, 60cqh); }
 }

@@ -1,11 +1,17 @@
 /* The window is a stack of square drawings, with the sheets on top. */
 .window {
-  --size: min(49cqw, 62cqh);
+  --size: min(49cqw, 80cqh);
   position: absolute;
-  top: calc(50cqh - 0.74 * var(--size));
+  top: max(0.04 * var(--size), 50cqh - 0.74 * var(--size));
   left: calc(50cqw - 0.5 * var(--size));
   width: var(--size);
   height: var(--size);
+}
+
+/* At the end, the view draws back to take in the floor. */
+@media (orientation: landscape) {
+  .window { transition: 1.2s ease-in-out; transition-property: top, left, width, height; }
+  .finished .window { --size: min(49cqw, 62cqh); }
 }
 
 .layer { position: absolute; inset: 0; width: 100%; height: 100%; overflow: visible; pointer-events: none; }
