@@ -21,19 +21,46 @@ pub fn Progress.work_on(self, id: WindowId) -> Work { @windows.get(id.slug()) el
 
 // The next window that's still to be finished, going round to the first after the last.
 pub fn Progress.unfinished_after(self, id: WindowId) -> WindowId? {
+  claim if result is some(next) { not @work_on(next).is_finished }
+
   all = catalog.all()
   at = try all.find(id)
   (all[at + 1..] + all[..at]).first_where(other => not @work_on(other).is_finished)
 }
 
 pub fn Work.of(board: Board) -> Work {
+  claim result.is_finished == board.is_finished()
+
   Work { placed: board.placed, notes: board.notes, is_finished: board.is_finished() }
+}
+
+spec fn Work.has_note(self, pane: Int, glass: Glass) -> Bool {
+  0 <= pane < @notes.size and @notes[pane].has(glass)
 }
 
 // Saved work may have been edited by hand, so it's replayed as moves, which can't break a rule.
 pub fn Work.replayed(self, puzzle: Puzzle) -> Board {
+  claim result.puzzle == puzzle
+
+  // A pane gets the glass that was saved for it, unless an earlier neighbor has taken that glass.
+  claim every pane, neighbors in puzzle.rules.neighbors {
+    saved = @placed.get(pane) else none
+    is_taken = any other in neighbors { other < pane and result.placed[other] == saved }
+    result.placed[pane] == if is_taken { none } else { saved }
+  }
+
+  claim every pane, notes in result.notes {
+    every glass: Glass { notes.has(glass) == @has_note(pane, glass) }
+  }
+
   var board = Board(puzzle)
   for pane in 0..puzzle.rules.pane_count() {
+    invariant every other, notes in board.notes {
+      every glass: Glass {
+        notes.has(glass) == (other < pane and @has_note(other, glass))
+      }
+    }
+
     if @placed.get(pane) is some(some(glass)) { board.place(Move { pane, glass }) }
     notes = @notes.get(pane) else continue
     for glass in Glass.all {
@@ -42,4 +69,9 @@ pub fn Work.replayed(self, puzzle: Puzzle) -> Board {
   }
 
   board
+}
+
+// Whatever a player had on the board is there again when they come back.
+pub proof fn saved_work_comes_back(board: Board) {
+  claim Work.of(board).replayed(board.puzzle) == board
 }

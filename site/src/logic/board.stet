@@ -13,6 +13,8 @@ pub type Board {
   claim every pane, others in @puzzle.rules.neighbors {
     every other in others { @placed[pane] is none or @placed[pane] != @placed[other] }
   }
+  // A pane's notes are in the glasses' own order, so boards with the same notes are equal.
+  claim every notes in @notes { notes == Glass.all.filter(glass => notes.has(glass)) }
 
 pub fn Board.new(take puzzle: Puzzle) -> Board {
   claim result.puzzle == old puzzle and result.placed.all(glass => glass is none)
