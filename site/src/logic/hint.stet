@@ -18,13 +18,54 @@ pub fn Hint.pane(self) -> Size {
   }
 }
 
+spec fn are_true(objections: [(Glass, Reason)], board: Board, pane: Size) -> Bool {
+  every (glass, reason) in objections {
+    solver.is_true(reason, board.puzzle.rules, board.placed, Move { pane, glass })
+  }
+}
+
+spec fn speaks_of(objections: [(Glass, Reason)], glass: Glass) -> Bool {
+  any objection in objections { objection.0 == glass }
+}
+
 // Nothing that's built on a mistake can be trusted, so a mistake is pointed out first.
 pub fn hint_for(board: Board) -> Hint? {
   claim (result is none) == board.is_finished()
-  claim if result is some(:mistake(pane)) { board.is_wrong(pane) }
+  claim if result is some(:mistake(pane)) { pane < board.placed.size and board.is_wrong(pane) }
   claim if result is some(:step(step)) {
-    board.placed[step.move.pane] is none
+    step.move.pane < board.placed.size
+      and board.placed[step.move.pane] is none
       and step.move.glass == board.puzzle.solution[step.move.pane]
+  }
+
+  // A step never builds on a mistake, and so the board won't refuse it.
+  claim if result is some(:step(step)) {
+    every pane in 0..board.placed.size { not board.is_wrong(pane) }
+      and rules.fits(board.puzzle.rules, board.placed, step.move)
+  }
+
+  // Each reason is true of the board as it stands, and none is against the right glass.
+  claim if result is some(:step(step)) {
+    are_true(step.objections, board, step.move.pane)
+      and not speaks_of(step.objections, step.move.glass)
+  }
+
+  // Whenever the solver can find a move, there's a reason against each of the other three glasses.
+  claim if result is some(:step(step))
+      and solver.next_move(board.puzzle.rules, board.placed, farthest) is not none {
+    every glass: Glass {
+      glass == step.move.glass or speaks_of(step.objections, glass)
+    }
+  }
+
+  // The page words this case as "patch A gets its gold from the other sheet".
+  claim if result is some(:step(step)) {
+    every (glass, reason) in step.objections {
+      if reason is :blocked(:clue(index)) and board.puzzle.rules.clues[index].blend.has(glass) {
+        board.puzzle.rules.clues[index].partner(step.move.pane) is some(partner)
+          and board.placed[partner] == glass
+      }
+    }
   }
 
   for pane in 0..board.placed.size {
@@ -39,6 +80,14 @@ pub fn hint_for(board: Board) -> Hint? {
 
 // Gives the shortest reason against each glass that has one.
 fn objections_at(board: Board, pane: Size) -> List<(Glass, Reason)> {
+  require pane < board.placed.size
+  claim are_true(result, board, pane)
+  claim every glass: Glass {
+    if solver.can_rule_out(board.puzzle.rules, board.placed, Move { pane, glass }, farthest) {
+      speaks_of(result, glass)
+    }
+  }
+
   var found = List<(Glass, Reason)>()
   for glass in Glass.all {
     for ahead in 0..=farthest {

@@ -76,6 +76,31 @@ pub fn Rules.is_solved_by(self, glasses: [Glass]) -> Bool {
   @clues.all(clue => mix(glasses[clue.front], glasses[clue.back]) == clue.blend)
 }
 
+// Whether a move is in one of a clue's panes, and leaves no way to make its blend.
+pub spec fn spoils(clue: Clue, placed: [Glass?], move: Move) -> Bool {
+  (move.pane == clue.front and not can_make(clue.blend, move.glass, placed[clue.back]))
+    or (move.pane == clue.back and not can_make(clue.blend, move.glass, placed[clue.front]))
+}
+
+spec fn can_make(blend: Blend, glass: Glass, across: Glass?) -> Bool {
+  (glass == blend.first and (across is none or across == blend.second))
+    or (glass == blend.second and (across is none or across == blend.first))
+}
+
+// Whether this obstacle really is in the way of this move.
+pub spec fn blocks(obstacle: Obstacle, rules: Rules, placed: [Glass?], move: Move) -> Bool {
+  match obstacle {
+    :neighbor(other) => rules.neighbors[move.pane].has(other) and placed[other] == move.glass
+    :clue(index) => index < rules.clues.size and spoils(rules.clues[index], placed, move)
+  }
+}
+
+// Whether a player who looks no further than this pane's neighbors and clues could make the move.
+pub spec fn fits(rules: Rules, placed: [Glass?], move: Move) -> Bool {
+  every other in rules.neighbors[move.pane] { placed[other] != move.glass }
+    and every clue in rules.clues { not spoils(clue, placed, move) }
+}
+
 // The pane on the other sheet, if `pane` is one of this clue's two.
 pub fn Clue.partner(self, pane: Size) -> Size? {
   if pane == @front { @back } else if pane == @back { @front } else { none }
@@ -91,6 +116,8 @@ pub fn Clue.allows(self, placed: [Glass?], move: Move) -> Bool {
 // Finds what forbids a move outright, without looking ahead.
 pub fn Rules.obstacle(self, placed: [Glass?], move: Move) -> Obstacle? {
   require placed.size == @pane_count() and move.pane < placed.size
+  claim (result is none) == fits(self, placed, move)
+  claim if result is some(obstacle) { blocks(obstacle, self, placed, move) }
   claim every glasses: List<Glass> {
     if result is not none and completes(self, placed, glasses) { glasses[move.pane] != move.glass }
   }

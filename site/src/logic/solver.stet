@@ -1,6 +1,6 @@
 // Works out a coloring as a person would, by ruling glasses out and never guessing.
 import ./glass { Glass }
-import ./rules { Coloring, Move, Obstacle, Rules, completes, solves }
+import ./rules { Coloring, Move, Obstacle, Rules, blocks, completes, fits, solves }
 
 // How many panes ahead the solver may look. At 0 it sees only what blocks a move outright. At 1 it
 // also sees that a move leaves a linked pane with no glass, and each step beyond that lets it
@@ -10,9 +10,49 @@ pub type Foresight = Int where 0 <= it <= 4
 // Why a move is wrong. A dead end is a run of forced moves, after which no glass fits in `stuck`.
 pub type Reason = blocked(Obstacle) | dead_end(forced: List<Move>, stuck: Size)
 
+// Whether a player who checks this reason against the window will find that it's true.
+pub spec fn is_true(reason: Reason, rules: Rules, placed: [Glass?], move: Move) -> Bool {
+  require placed.size == rules.pane_count() and move.pane < placed.size
+
+  match reason {
+    :blocked(obstacle) => blocks(obstacle, rules, placed, move)
+    :dead_end(forced, stuck) => leads_nowhere(rules, with_move(placed, move), forced, stuck)
+  }
+}
+
+// Taken in order, each forced move is the one glass that fits in an empty pane. After the last of
+// them, `stuck` is still empty, and no glass fits in it.
+spec fn leads_nowhere(rules: Rules, placed: [Glass?], forced: [Move], stuck: Size) -> Bool {
+  require placed.size == rules.pane_count()
+
+  next = forced.first()
+    else return is_open(placed, stuck)
+      and every glass: Glass { not fits(rules, placed, Move { pane: stuck, glass }) }
+
+  is_open(placed, next.pane)
+    and every glass: Glass {
+      fits(rules, placed, Move { pane: next.pane, glass }) == (glass == next.glass)
+    }
+    and leads_nowhere(rules, with_move(placed, next), forced[1..], stuck)
+}
+
+spec fn is_open(placed: [Glass?], pane: Size) -> Bool {
+  pane < placed.size and placed[pane] is none
+}
+
+spec fn with_move(placed: [Glass?], move: Move) -> [Glass?] {
+  require move.pane < placed.size
+
+  placed[..move.pane] + [some(move.glass)] + placed[move.pane + 1..]
+}
+
 // The glasses that nothing blocks outright.
 fn options(rules: Rules, placed: [Glass?], pane: Size) -> List<Glass> {
   require placed.size == rules.pane_count() and pane < placed.size
+  claim every glass: Glass {
+    result.has(glass) == fits(rules, placed, Move { pane, glass })
+  }
+
   claim every glasses: List<Glass> {
     if completes(rules, placed, glasses) { result.has(glasses[pane]) }
   }
@@ -23,6 +63,7 @@ fn options(rules: Rules, placed: [Glass?], pane: Size) -> List<Glass> {
 // Gives a reason only if no solution has this move.
 pub fn rule_out(rules: Rules, placed: [Glass?], move: Move, foresight: Foresight) -> Reason? {
   require placed.size == rules.pane_count() and move.pane < placed.size
+  claim if result is some(reason) { is_true(reason, rules, placed, move) }
   claim every glasses: List<Glass> {
     if result is not none and completes(rules, placed, glasses) { glasses[move.pane] != move.glass }
   }
@@ -50,6 +91,12 @@ pub fn rule_out(rules: Rules, placed: [Glass?], move: Move, foresight: Foresight
 // The glass that a pane has to have, if all of the others can be ruled out.
 fn forced_glass(rules: Rules, placed: [Glass?], pane: Size, foresight: Foresight) -> Glass? {
   require placed.size == rules.pane_count() and pane < placed.size
+  claim every glass: Glass {
+    if result is not none and result != glass {
+      rule_out(rules, placed, Move { pane, glass }, foresight) is not none
+    }
+  }
+
   claim every glasses: List<Glass> {
     if result is not none and completes(rules, placed, glasses) { result == glasses[pane] }
   }
@@ -64,10 +111,22 @@ fn forced_glass(rules: Rules, placed: [Glass?], pane: Size, foresight: Foresight
   found
 }
 
+pub spec fn can_rule_out(rules: Rules, placed: [Glass?], move: Move, foresight: Foresight) -> Bool {
+  require placed.size == rules.pane_count() and move.pane < placed.size
+
+  any ahead in 0..=foresight { rule_out(rules, placed, move, ahead) is not none }
+}
+
 // Finds a forced move, and prefers one that takes less looking ahead.
 pub fn next_move(rules: Rules, placed: [Glass?], foresight: Foresight) -> Move? {
   require placed.size == rules.pane_count()
   claim if result is some(move) { move.pane < placed.size and placed[move.pane] is none }
+  claim if result is some(move) {
+    every glass: Glass {
+      glass == move.glass or can_rule_out(rules, placed, Move { pane: move.pane, glass }, foresight)
+    }
+  }
+
   claim every glasses: List<Glass> {
     if result is some(move) and completes(rules, placed, glasses) {
       glasses[move.pane] == move.glass

@@ -32,6 +32,21 @@ test "a dead end lists the moves that lead to it" {
     == some(:dead_end([Move { pane: 0, glass: :gold }], 1))
 }
 
+test "a longer dead end gives its moves in the order that they're forced" {
+  // Panes 0 to 4 make a ring. Orange clues leave 1 to 4 to take turns at ruby and gold.
+  rules = Rules(9, [(0, 1), (1, 2), (2, 3), (3, 4), (4, 0)])
+    .with_clues(List.filled_by(4, i => Clue { front: i + 1, back: i + 5, blend: :orange }))
+  ruby = Move { pane: 0, glass: :ruby }
+  forced: List<Move> = [
+    Move { pane: 1, glass: :gold },
+    Move { pane: 2, glass: :ruby },
+    Move { pane: 3, glass: :gold },
+  ]
+
+  expect rule_out(rules, rules.blank(), ruby, 3) is none
+  expect rule_out(rules, rules.blank(), ruby, 4) == some(:dead_end(forced, 4))
+}
+
 test "the solver places what's forced, and leaves what isn't" {
   expect deduce(shared_pair(), 1) == [none, none, none, none, none, none]
   expect deduce(shared_pair(), 2) == [none, none, :pearl, none, none, :ruby]
