@@ -27,6 +27,19 @@ pub type Design {
   claim every i, clue in @puzzle.rules.clues {
     @patches[i].front == clue.front and @patches[i].back == clue.back and @patches[i].is_readable()
   }
+  // The puzzle is this pattern's: it has the same panes, and its neighbors are the pattern's leads.
+  claim is_played_on(@puzzle.rules, @pattern) and @labels.size == @pattern.pane_count()
+  // Every clue joins a pane of the front sheet to one of the back.
+  claim every patch in @patches { patch.joins_the_sheets(@pattern) }
+
+spec fn is_played_on(rules: Rules, pattern: Pattern) -> Bool {
+  edges = pattern.edges()
+  rules.pane_count() == pattern.pane_count() and every a, neighbors in rules.neighbors {
+    every b in 0..rules.pane_count() {
+      neighbors.has(b) == (a != b and (edges.has((a, b)) or edges.has((b, a))))
+    }
+  }
+}
 
 // Sets a few puzzles on the window's pattern, and keeps the best.
 pub fn Design.new(id: WindowId) -> Design {
@@ -54,6 +67,9 @@ fn dullness(puzzle: Puzzle, id: WindowId) -> Int {
 
 // Returns none if a clue can't be read, or if the badges leave some pane no room for its symbol.
 fn lay_out(pattern: Pattern, overlaps: [Overlap], puzzle: Puzzle) -> Design? {
+  proved require is_played_on(puzzle.rules, pattern)
+  proved require every piece in overlaps { piece.joins_the_sheets(pattern) }
+
   var patches = List<Overlap>()
   for clue in puzzle.rules.clues { patches.push(try patch_for(clue, overlaps)) }
 

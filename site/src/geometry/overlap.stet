@@ -12,13 +12,23 @@ const readable_radius = badge_radius + 3.0
 pub data Overlap { front: Size, back: Size, outline: Polygon, room: Circle }
 
 // Area wouldn't do as the test, since a long sliver can have plenty.
-pub fn Overlap.is_readable(self) -> Bool { @room.radius >= readable_radius }
+pub fn Overlap.is_readable(self) -> Bool {
+  claim if result { @room.radius > @badge().radius }
+
+  @room.radius >= readable_radius
+}
 
 pub fn Overlap.has(self, pane: Size) -> Bool { pane == @front or pane == @back }
 
 pub fn Overlap.badge(self) -> Circle { Circle { center: @room.center, radius: badge_radius } }
 
+pub spec fn Overlap.joins_the_sheets(self, pattern: Pattern) -> Bool {
+  @front < pattern.front.panes.size <= @back < pattern.pane_count()
+}
+
 pub fn overlaps_of(pattern: Pattern) -> List<Overlap> {
+  claim every piece in result { piece.joins_the_sheets(pattern) }
+
   var found = List<Overlap>()
   for front in pattern.panes_of(:front) {
     for back in pattern.panes_of(:back) {

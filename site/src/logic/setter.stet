@@ -1,5 +1,5 @@
-// Sets a puzzle. It colors the panes, and then finds a few clues that lead to that coloring. None
-// of this needs a proof, since it can only make a Puzzle by way of the solver.
+// Sets a puzzle. It colors the panes, and then finds a few clues that lead to that coloring. Its
+// choices need no proof, since it can only make a Puzzle by way of the solver.
 import random { Rng }
 import ./glass { Glass, mix }
 import ./puzzle { Puzzle }
@@ -16,6 +16,8 @@ pub fn set_puzzle(
   foresight: Foresight,
   edit rng: Rng,
 ) -> Puzzle? {
+  claim if result is some(puzzle) { puzzle.rules.neighbors == bare.neighbors }
+
   glasses = tight_coloring(bare, edit rng)
   clues =
     pairs.map(((front, back)) => Clue { front, back, blend: mix(glasses[front], glasses[back]) })
