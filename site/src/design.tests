@@ -1,6 +1,10 @@
 // Every window in the catalog is checked here, in ways that share little with the code that made
 // it.
+import codec
+import sha256
+import ./geometry/frame { Frame }
 import ./geometry/polygon { Polygon }
+import ./geometry/sheet { Sheet }
 import ./logic/glass { Glass }
 
 // Whether a step across some side of one pane lands in the other.
@@ -36,6 +40,51 @@ fn check_badges(design: Design) {
   for pane, label in design.labels {
     expect design.pattern.outline_of(pane).depth_of(label) >= 19.0
   }
+}
+
+// How much of one sheet's lead, by length, is a whole lead's width away from any on the other.
+fn share_of_lead_apart(sheet: Sheet, other: Sheet) -> F64 {
+  var apart = 0.0, total = 0.0
+  for lead in sheet.leads {
+    for i in 1..lead.line.size {
+      (from, to) = (lead.line[i - 1], lead.line[i])
+      for eighth in 0..8 {
+        spot = from.toward(to, (F64(eighth) + 0.5) / 8.0)
+        length = from.distance_to(to) / 8.0
+        total += length
+        if other.panes.all(pane => pane.depth_of(spot).abs() > 6.5) { apart += length }
+      }
+    }
+  }
+
+  apart / total
+}
+
+test "in every window, the two sheets have different lead patterns" {
+  set_time_limit(5m)
+  pattern = each(catalog.all()).pattern()
+  expect share_of_lead_apart(pattern.front, pattern.back) > 1.0 / 3.0
+  expect share_of_lead_apart(pattern.back, pattern.front) > 1.0 / 3.0
+}
+
+test "two sheets with the same pattern are turned down" {
+  pattern = catalog.first.pattern()
+  expect not overlap.suits_a_puzzle(Pattern { ..pattern, back: pattern.front })
+}
+
+// A badge always lists its glasses in one order. If the setter favored an order too, a player could
+// learn to read the sheets off the badge.
+test "the glass that a patch lists first is in the front about as often as in the back" {
+  set_time_limit(5m)
+  var in_front = 0, total = 0
+  for id in catalog.windows_of(each(Frame.all)) {
+    puzzle = Design(id).puzzle
+    mixed = puzzle.rules.clues.filter(clue => not clue.blend.is_plain())
+    in_front += mixed.count(clue => puzzle.solution[clue.front] == clue.blend.first)
+    total += mixed.size
+  }
+
+  expect 40 * total <= 100 * in_front <= 60 * total
 }
 
 // Counts the solutions by trying every glass in every pane, the most hemmed-in pane first.
@@ -80,16 +129,35 @@ test "every window is drawn as its rules say, and has a few clues and one soluti
   expect 2 * design.patches.size < design.pattern.pane_count()
 }
 
+// Each pane by its number, with its outline to a tenth of a unit, its neighbors and its right
+// glass.
+fn describe_panes(design: Design) -> Text {
+  var text = ""
+  for pane, neighbors in design.puzzle.rules.neighbors {
+    corners = design.pattern.outline_of(pane).corners.map(it => "{tenths(it.x)},{tenths(it.y)}")
+    text.add("{design.pattern.side_of(pane).name} {pane}: {corners.join(" ")}")
+    text.add(", by {neighbors.map(other => "{other}").join(" ")}")
+    text.add(", {design.puzzle.solution[pane].name}\n")
+  }
+
+  text
+}
+
+fn tenths(x: F64) -> Int { (10.0 * x).round().to_int_clamped() }
+
 // People's saved work, and their links, name a window and trust it to stay as it was. If you mean
-// to change the windows, change the storage key in game.stet along with this number.
+// to change the windows, change the storage key in game.stet along with these digests.
 test "no window has changed" {
   set_time_limit(5m)
-  var digest = 0
+  var digest = 0, panes = ""
   for id in catalog.all() {
-    for clue in Design(id).puzzle.rules.clues {
+    design = Design(id)
+    panes.add("{id.slug()}\n{describe_panes(design)}")
+    for clue in design.puzzle.rules.clues {
       digest = (digest * 31 + clue.front * 400 + clue.back * 10 + Int(clue.blend)) % 1_000_000_007
     }
   }
 
   expect digest == 469_178_361
+  expect codec.hex(sha256.sha256(panes)[..8]) == "8c82b3149cd94873"
 }

@@ -60,6 +60,13 @@ pub proof fn a_blend_identifies_one_pair(a: Glass, b: Glass, c: Glass, d: Glass)
 // The two glasses that a blend lists are the ones that make it.
 claim every blend: Blend { mix(blend.first, blend.second) == blend }
 
+// So a blend lists the same two in the same order, whichever sheet supplies which.
+pub proof fn a_blend_hides_its_sheets(front: Glass, back: Glass) {
+  spec blend = mix(front, back)
+  claim blend == mix(back, front)
+  claim (blend.first, blend.second) == if Int(front) <= Int(back) { (front, back) } else { (back, front) }
+}
+
 pub fn Blend.has(self, glass: Glass) -> Bool {
   claim result == any other: Glass { mix(glass, other) == self }
 
