@@ -1,22 +1,9 @@
 // These read shapes back from the page, and check that each is drawn where it belongs.
-import test_tabs { BrowserTab, css, open_tab }
-import ../geometry/point { Point }
-import ../geometry/polygon { Polygon }
+import test_tabs { css, open_tab }
 import ../playing { color, pane, solve }
+import ./shapes { points_in, shape }
 
 with test_tabs
-
-// Reads the pairs of numbers in an attribute, whatever is between them.
-fn points_in(tab: BrowserTab, target: Str, attribute: Str) -> List<Point> {
-  var text = tab.attribute(target, attribute) else panic("there's no such attribute")
-  for mark in ["translate(", ")", "M", "Z", ","] { text = text.replace(mark, " ") }
-  numbers = text.words().list().filter_map(word => word.to_float())
-  List.filled_by(numbers.size / 2, i => Point { x: numbers[2 * i], y: numbers[2 * i + 1] })
-}
-
-fn shape(tab: BrowserTab, target: Str) -> Polygon {
-  Polygon { corners: points_in(tab, target, "d") }
-}
 
 test "each patch lies in both of its panes" {
   tab = open_tab("/")
