@@ -26,6 +26,11 @@ pub var remark: Remark? = none
 
 var history = undo.History<Board>.new()
 
+// The board in play is the one for the window that's drawn, and a hint is about the board as it is.
+tested claim @board.puzzle == @design.puzzle
+tested claim if @remark is some(:nudge(hint)) { hint_for(@board) == hint }
+tested claim if @remark is some(:explanation(step)) { hint_for(@board) == some(:step(step)) }
+
 pub live is_finished = @board.is_finished()
 pub live next_window = @saved.value.unfinished_after(@id)
 pub live can_undo = @history.can_undo()

@@ -1,0 +1,241 @@
+// Two tabs play the first window at random, beside a plain model of what the README promises.
+import json
+import random { Rng }
+import test_tabs { BrowserTab, css, open_tab }
+import ./playing { first_solution, pane, symbols_in }
+import ./words
+
+with test_tabs
+
+// Only a few panes are played, so that steps often meet. Panes 8 and 9 are on the back sheet.
+table Spot | pane: Size | neighbors: List<Size> {
+  left     | 0          | [2, 3]
+  middle   | 2          | [0, 1, 3, 4]
+  behind   | 8          | [9, 10, 11]
+  below    | 9          | [8, 10, 11, 12]
+}
+
+type Play =
+  | put(Spot, Glass)
+  | note(Spot, Glass)
+  | rub_out(Spot)
+  | hint(Presses)
+  | undo
+  | redo
+  | start_over
+  | reload
+  | change_tabs
+
+type Presses = Int where 1 <= it <= 3
+
+data Cell { glass: Glass? = none, notes: List<Glass> = [] }
+data Trail { past: List<List<Cell>> = [], future: List<List<Cell>> = [] }
+
+// The tabs share the window, and each has its own trail for Undo.
+data Model { cells: List<Cell>, trail: Trail = Trail {}, other_trail: Trail = Trail {} }
+
+fn right_glass(number: Size) -> Glass? { Glass.from_name(first_solution[number].lower_ascii()) }
+
+fn Model.is_solved(self) -> Bool {
+  @cells.map(cell => cell.glass) == List.filled_by(15, number => right_glass(number))
+}
+
+fn Model.change_to(edit self, cells: [Cell]) {
+  if cells == @cells { return }
+  @trail = Trail { past: @trail.past + [@cells] }
+  @other_trail = Trail {}
+  @cells = cells
+}
+
+fn Model.set(edit self, number: Size, cell: Cell) {
+  if @is_solved() { return }
+  var cells = copy @cells
+  cells[number] = cell
+  @change_to(cells)
+}
+
+fn Model.put(edit self, spot: Spot, glass: Glass) {
+  cell = copy @cells[spot.pane]
+  if spot.neighbors.any(other => @cells[other].glass == glass) { return }
+  @set(spot.pane, Cell { ..cell, glass: if cell.glass == glass { none } else { glass } })
+}
+
+fn Model.note(edit self, spot: Spot, glass: Glass) {
+  var cell = copy @cells[spot.pane]
+  if cell.glass is not none { return }
+  if cell.notes.has(glass) { cell.notes.retain(it => it != glass) } else { cell.notes.push(glass) }
+  cell.notes.sort_by(it => Int(it))
+  @set(spot.pane, cell)
+}
+
+fn Model.rub_out(edit self, spot: Spot) {
+  cell = copy @cells[spot.pane]
+  @set(spot.pane, if cell.glass is none { Cell {} } else { Cell { notes: cell.notes } })
+}
+
+fn Model.undo(edit self) {
+  earlier = @trail.past.pop() else return
+  @trail.future.push(replace(edit @cells, earlier))
+  @other_trail = Trail {}
+}
+
+fn Model.redo(edit self) {
+  later = @trail.future.pop() else return
+  @trail.past.push(replace(edit @cells, later))
+  @other_trail = Trail {}
+}
+
+// The model doesn't say which pane a hint picks. It may take out a wrong glass, or put in a right
+// one if none is wrong.
+fn Model.follow_hint(edit self, tab: BrowserTab) {
+  cells = copy @cells
+  panes = List.filled_by(15, number => Size(number))
+  number = panes.first_where(it => not shows(tab, it, cells[it])) else return
+  wrong = panes.filter(it => cells[it].glass is not none and cells[it].glass != right_glass(it))
+  expect if wrong.is_empty() { cells[number].glass is none } else { wrong.has(number) }
+  @set(number, Cell {
+    ..cells[number],
+    glass: if wrong.is_empty() { right_glass(number) } else { none },
+  })
+}
+
+fn shows(tab: BrowserTab, number: Size, cell: Cell) -> Bool {
+  maybe = cell.notes.map(glass => "{glass.name}").join(" or ")
+  words: Text = if cell.glass is some(glass) {
+    glass.name
+  } else if cell.notes.is_empty() {
+    "empty"
+  } else {
+    "maybe {maybe}"
+  }
+
+  tab.name_of(pane(number)).ends_with(", {words}")
+}
+
+fn check_tab(tab: BrowserTab, model: Model, trail: Trail) {
+  for number, cell in model.cells { expect shows(tab, number, cell) }
+  are_apart = tab.count(css(".stage.apart")) == 1
+  for spot in Spot.all {
+    cell = model.cells[spot.pane]
+    drawn: List<Glass> = if cell.glass is some(glass) {
+      [glass]
+    } else if are_apart {
+      cell.notes
+    } else {
+      []
+    }
+
+    expect symbols_in(tab, spot.pane) == drawn.map(glass => "{glass.symbol.name}")
+  }
+
+  expect tab.is_disabled("Undo") == trail.past.is_empty()
+  expect tab.is_disabled("Redo") == trail.future.is_empty()
+  expect tab.is_disabled("Start over") == model.cells.all(cell => cell == Cell {})
+  expect (tab.count(css(".sunlight")) == 1) == model.is_solved()
+}
+
+// This goes around the styles, which would stop a click on a finished window or a covered sheet.
+fn use_tool(tab: BrowserTab, tool: Str, spot: Spot, is_noting: Bool = false) {
+  if (tab.attribute("Notes", "aria-pressed") == "true") != is_noting { tab.click("Notes") }
+  tab.click(words.capitalized(tool))
+  tab.fire_event(pane(spot.pane), "click")
+}
+
+fn press(tab: BrowserTab, button: Str) {
+  if tab.is_enabled(button) { tab.click(button) }
+}
+
+fn take_step(tab: BrowserTab, play: Play, edit model: Model) {
+  match play {
+    :put(spot, glass) => {
+      use_tool(tab, glass.name, spot)
+      model.put(spot, glass)
+    }
+    :note(spot, glass) => {
+      use_tool(tab, glass.name, spot, is_noting: true)
+      model.note(spot, glass)
+    }
+    :rub_out(spot) => {
+      use_tool(tab, "erase", spot)
+      model.rub_out(spot)
+    }
+    :hint(presses) => for _ in 0..presses {
+      press(tab, "Hint")
+      model.follow_hint(tab)
+    }
+    :undo => {
+      press(tab, "Undo")
+      model.undo()
+    }
+    :redo => {
+      press(tab, "Redo")
+      model.redo()
+    }
+    :start_over => {
+      press(tab, "Start over")
+      model.change_to(List.filled(15, Cell {}))
+    }
+    :reload => {
+      tab.reload()
+      model.trail = Trail {}
+    }
+    :change_tabs => (model.trail, model.other_trail) = (model.other_trail, model.trail)
+  }
+}
+
+// A game that's nearly done lacks only pane 2.
+fn check_game(plays: [Play], is_nearly_done: Bool) {
+  placed = List.filled_by(15, it => if is_nearly_done and it != 2 { right_glass(it) } else { none })
+  var model = Model { cells: placed.map(glass => Cell { glass }) }, progress = Progress {}
+  progress.windows["chapel-1"] = Work { placed }
+  var tabs = [open_tab("/"), open_tab("/")]
+  tabs[0].store(:local, "two-layers-of-glass", json.encode(progress))
+  for play in plays {
+    take_step(tabs[0], play, edit model)
+    if play == :change_tabs { tabs.reverse() }
+    check_tab(tabs[0], model, model.trail)
+    check_tab(tabs[1], model, model.other_trail)
+  }
+}
+
+fn random_play(edit rng: Rng) -> Play {
+  (spot, glass) = (Spot.all[rng.below(4)], Glass.all[rng.below(4)])
+  match rng.below(20) {
+    0..=4 => :put(spot, glass)
+    5..=7 => :note(spot, glass)
+    8 | 9 => :rub_out(spot)
+    10 | 11 => :hint(rng.between(1, 3))
+    12..=14 => :undo
+    15 | 16 => :redo
+    17 => :start_over
+    18 => :reload
+    else => :change_tabs
+  }
+}
+
+// Each step reads both pages back, so a few long games do more than many generated short ones.
+test "two tabs agree with the model, whatever is played" {
+  set_time_limit(5m)
+  seed = each(0..6)
+  var rng = random.new(seed), plays = List<Play>()
+  for _ in 0..40 { plays.push(random_play(edit rng)) }
+  check_game(plays, seed % 2 == 1)
+}
+
+test "a finished window takes no more moves, in either tab" {
+  set_time_limit(2m)
+  strays: List<Play> = [:put(:left, :pearl), :put(:left, :ruby), :rub_out(:behind), :hint(1)]
+  check_game(
+    [Play.put(:middle, :cobalt)] + strays + [:change_tabs] + strays + [:start_over, :undo],
+    true,
+  )
+}
+
+test "a hint that's half given is dropped by an undo or a redo" {
+  mistake = Play.put(:behind, :pearl)
+  check_game([mistake, :hint(1), :undo, :hint(2), :redo, :hint(1), :hint(1)], false)
+}
+
+test "a hint that's half given is dropped by another tab's move" {
+  check_game([:hint(2), :change_tabs, :put(:below, :gold), :change_tabs, :hint(3)], false)
+}
