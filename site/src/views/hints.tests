@@ -1,5 +1,12 @@
+import json
 import test_tabs { css, open_tab }
+import ../catalog { WindowId }
+import ../design { Design }
+import ../logic/board { Board }
+import ../logic/hint { hint_for }
 import ../playing { color, message, pane, solve, symbols_in }
+import ../progress { Progress, Work }
+import ./shapes { points_in, shape }
 
 with test_tabs
 
@@ -64,4 +71,37 @@ test "hints alone finish a rose, and each pane that they number is tagged" {
   }
 
   expect tags_seen > 0 and tab.count(css(".sunlight")) == 1
+}
+
+// Follows the hints until one has a dead end with two forced moves, and returns its three panes.
+fn play_up_to_a_long_dead_end(edit board: Board) -> List<Size>? {
+  while hint_for(board) is some(:step(step)) {
+    for (_, reason) in step.objections {
+      if reason is :dead_end([first, second], stuck) { return [first.pane, second.pane, stuck] }
+    }
+
+    board.place(step.move)
+  }
+
+  none
+}
+
+test "the numbers in a dead end's sentence are drawn on its panes, in the order they're forced" {
+  set_time_limit(2m)
+  id = WindowId { frame: :rose, number: 10 }
+  var board = Board(Design(id).puzzle), progress = Progress {}
+  panes = play_up_to_a_long_dead_end(edit board) else panic("this window has such a dead end")
+  progress.windows[id.slug()] = Work.of(board)
+  tab = open_tab("/?window={id.slug()}")
+  tab.store(:local, "two-layers-of-glass", json.encode(progress))
+  tab.click("Hint")
+  tab.click("Explain")
+
+  sentence = tab.texts(css(".message li", showing: ", then "))[0]
+  tags = sentence.replace(".", "").words().list().filter(word => word.starts_with("#"))
+  expect tags.size == 3
+  for i, tag in tags {
+    spot = points_in(tab, css(".tag[data-pane='{panes[i]}']", text: tag), "transform")[0]
+    expect shape(tab, pane(panes[i])).depth_of(spot) > 17.0
+  }
 }

@@ -11,6 +11,11 @@ table drawing(symbol: Symbol) -> Str {
   :ring  => "M0-9A9 9 0 1 0 0 9A9 9 0 1 0 0-9ZM0-4.6A4.6 4.6 0 1 1 0 4.6A4.6 4.6 0 1 1 0-4.6Z"
 }
 
+// No two glasses have the same drawing.
+claim every a: Glass {
+  every b: Glass { a == b or drawing(a.symbol) != drawing(b.symbol) }
+}
+
 // A glass's symbol, for use inside a drawing.
 pub view Mark(glass: Glass, x: F64 = 0.0, y: F64 = 0.0, scale: F64 = 1.0) {
   <path
