@@ -64,7 +64,8 @@ claim every blend: Blend { mix(blend.first, blend.second) == blend }
 pub proof fn a_blend_hides_its_sheets(front: Glass, back: Glass) {
   spec blend = mix(front, back)
   claim blend == mix(back, front)
-  claim (blend.first, blend.second) == if Int(front) <= Int(back) { (front, back) } else { (back, front) }
+  claim (blend.first, blend.second)
+    == if Int(front) <= Int(back) { (front, back) } else { (back, front) }
 }
 
 pub fn Blend.has(self, glass: Glass) -> Bool {

@@ -22,5 +22,8 @@ pub fn shape(tab: BrowserTab, target: Str) -> Polygon {
 // The closed shapes of a path that has several.
 pub fn shapes_in(tab: BrowserTab, target: Str) -> List<Polygon> {
   path = tab.attribute(target, "d") else panic("a path has a d")
-  path.split('Z').list().filter(part => not part.is_empty()).map(part => Polygon { corners: points_of(part) })
+  path.split('Z')
+    .list()
+    .filter(part => not part.is_empty())
+    .map(part => Polygon { corners: points_of(part) })
 }

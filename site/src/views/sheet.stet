@@ -9,6 +9,9 @@ import ./hints { HintMarks }
 import ./svg
 import ./symbols { Badge, Mark, Roundel }
 
+// The rim is wider than the lead, so it's set outward, where it covers no more of the glass.
+const rim_offset = 2.5
+
 pub view Sheet(side: Side) {
   live panes = game.design.pattern.panes_of(side)
   live leads = @panes.map(pane => outline_of(pane)).join("")
@@ -24,7 +27,7 @@ pub view Sheet(side: Side) {
     for pane in @panes { <Pane pane={pane} side={side}/> }
     <g aria-hidden="true">
       <path class="lead" d={@leads}/>
-      <path class="rim" d={svg.path(game.id.frame.outline())}/>
+      <path class="rim" d={svg.path(game.id.frame.outline(rim_offset))}/>
       <g class="signs">
         <Refusal side={side}/>
         <Shadow side={side}/>
