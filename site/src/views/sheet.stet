@@ -7,7 +7,7 @@ import ../sheets
 import ../words
 import ./hints { HintMarks }
 import ./svg
-import ./symbols { Badge, Mark, Roundel }
+import ./symbols { Badge, Mark, Roundel, note_spot }
 
 // The rim is wider than the lead, so it's set outward, where it covers no more of the glass.
 const rim_offset = 2.5
@@ -97,15 +97,9 @@ view Label(pane: Size) {
   </g>
 }
 
-// Each glass has its own corner of the label, so that notes can be compared at a glance.
 view Note(glass: Glass) {
   <g class="note">
-    <Mark
-      glass={glass}
-      x={20.0 * F64(Int(glass) % 2) - 10.0}
-      y={20.0 * F64(Int(glass) / 2) - 10.0}
-      scale={0.9}
-    />
+    <Mark glass={glass} x={note_spot(glass).x} y={note_spot(glass).y} scale={0.9}/>
   </g>
 }
 

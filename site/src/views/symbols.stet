@@ -1,7 +1,13 @@
 // The symbol of each glass, and the badge that shows a blend as two of them.
 import ../geometry/overlap { badge_radius }
+import ../geometry/point { Point }
+import ../geometry/polygon { Circle }
 import ../logic/board { Standing }
 import ../logic/glass { Blend, Glass, Symbol }
+import ./svg
+
+// Where a badge's tick or cross goes, with its outline.
+const verdict = Circle { center: Point { x: 13.5, y: -13.5 }, radius: 8.0 }
 
 // Each fits a square of 20 around the origin.
 table drawing(symbol: Symbol) -> Str {
@@ -26,6 +32,11 @@ pub view Mark(glass: Glass, x: F64 = 0.0, y: F64 = 0.0, scale: F64 = 1.0) {
   />
 }
 
+// Each glass has its own corner of the label, so that notes can be compared at a glance.
+pub fn note_spot(glass: Glass) -> Point {
+  Point { x: 20.0 * F64(Int(glass) % 2) - 10.0, y: 20.0 * F64(Int(glass) / 2) - 10.0 }
+}
+
 // A dark disc, ringed with the blend's color, that has the symbols of its two glasses.
 pub view Badge(blend: Blend, letter: Str = "", standing: Standing = :open) {
   live y = if letter.is_empty() { 0.0 } else { 4.0 }
@@ -35,8 +46,8 @@ pub view Badge(blend: Blend, letter: Str = "", standing: Standing = :open) {
   <Mark glass={blend.first} x={-9.0} y={@y} scale={0.85}/>
   <Mark glass={blend.second} x={9.0} y={@y} scale={0.85}/>
   if standing != :open {
-    <g class="verdict" transform="translate(15 -17)">
-      <circle r="8"/>
+    <g class="verdict" transform={svg.moved_to(verdict.center)}>
+      <circle r={verdict.radius - 1.0}/>
       <path d={if standing == :made { "M-4 0l3 3 5-6" } else { "M-3-3l6 6m0-6l-6 6" }}/>
     </g>
   }
