@@ -97,16 +97,18 @@ def expect(what, seen, meant):
         faults.append(f"{what}: {seen} shows, and not {meant}")
 
 
-Pane = collections.namedtuple("Pane", "number holds outline")
+Pane = collections.namedtuple("Pane", "number holds outline inside")
 
 
 def panes_of(tab, sheet):
-    """What each pane tells a screen reader that it holds, and points all along its outline."""
+    """What each pane tells a screen reader that it holds, and points along and within its outline."""
     panes = tab.run("""sheet => [...document.querySelectorAll(`${sheet} .pane`)].map(pane => [
       pane.id.slice(5),
       pane.getAttribute("aria-label").split(", ")[1],
       Array.from({length: 24}, (_, i) => pane.getPointAtLength(pane.getTotalLength() * i / 24))
         .map(point => [point.x, point.y]),
+      Array.from({length: 900}, (_, i) => [i % 30 * 18 - 261, Math.floor(i / 30) * 18 - 261])
+        .filter(point => pane.isPointInFill(new DOMPoint(...point))),
     ])""", sheet)
     return [Pane(*pane) for pane in panes]
 
@@ -127,7 +129,7 @@ def check_sheet(tab, where, sheet, is_apart):
         if pane.holds in GLASSES:
             expect(what, screen.glass_by_symbol(f"{label} .mark"), pane.holds)
         if is_apart:
-            color = nearest(screen.colors(label, ring(26)), GLASSES | UNGLAZED)
+            color = nearest(screen.colors(sheet, pane.inside), GLASSES | UNGLAZED)
             expect(what, color, pane.holds if pane.holds in GLASSES else "empty")
         if is_apart and pane.holds.startswith("maybe "):
             for index, glass in enumerate(pane.holds.removeprefix("maybe ").split(" or ")):
@@ -218,5 +220,8 @@ with chromium.open_tab() as tab:
     play(tab, "chapel-1", "phone")
     tab.resize(1280, 800, 2)
     play(tab, "rose-1", "laptop")
+
+    # A rose has more patches than fit. Their list scrolls, but the window has to stay in sight.
+    expect("the page's height", tab.run("() => document.documentElement.scrollHeight"), 800)
 
 sys.exit("\n".join(faults) or 0)

@@ -11,4 +11,5 @@ h1 { width: 100%; font-size: 1.7rem; font-weight: 500; color: var(--candle); }
 
 .stage { grid-area: stage; position: relative; overflow: clip; container-type: size; }
 .bench { grid-area: bench; display: grid; gap: 0.9rem; padding: 1rem 1.25rem; }
-.patches { grid-area: patches; overflow-y: auto; padding: 0 1.25rem 1rem; }
+/* This is positioned so that it also holds the words that only a screen reader gets. */
+.patches { grid-area: patches; position: relative; overflow-y: auto; padding: 0 1.25rem 1rem; }
