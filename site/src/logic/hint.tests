@@ -5,7 +5,7 @@ import ../design { Design }
 test "however far a player has got, and in whatever order, a hint rules out the other three" {
   set_time_limit(5m)
   puzzle = Design(each(catalog.all())).puzzle
-  var board = Board(puzzle), rng = random.new(puzzle.solution.size)
+  var board = Board(puzzle), rng = random.new(puzzle.solution.size + 100 * each(0..5))
   var order = List.filled_by(puzzle.solution.size, pane => Size(pane))
   rng.shuffle(edit order)
   for pane in order {
