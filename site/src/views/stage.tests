@@ -79,3 +79,9 @@ test "a tap on each badge reaches that patch's two panes" {
     tab.tap("Start over")
   }
 }
+
+test "a phone on its side draws the patches nearly as large as it does upright" {
+  badge = css(".front .clues > :first-child .disc")
+  upright = phone(375, 667).bounding_box(badge).width
+  expect phone(667, 375).bounding_box(badge).width > 0.8 * upright
+}
