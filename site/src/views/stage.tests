@@ -1,5 +1,5 @@
 // These need a real layout, so they run in Chromium.
-import test_tabs { BrowserTab, css, open_blank_tab, wait }
+import test_tabs { BoundingBox, BrowserTab, css, open_blank_tab, wait }
 import ../playing { pane, solve, symbols_in }
 
 with test_tabs
@@ -84,4 +84,29 @@ test "a phone on its side draws the patches nearly as large as it does upright" 
   badge = css(".front .clues > :first-child .disc")
   upright = phone(375, 667).bounding_box(badge).width
   expect phone(667, 375).bounding_box(badge).width > 0.8 * upright
+}
+
+fn is_across(inner: BoundingBox, outer: BoundingBox) -> Bool {
+  inner.x >= outer.x and inner.x + inner.width <= outer.x + outer.width
+}
+
+// The design measures a patch in the drawing's own units, which say nothing about its size here.
+test "on any screen, the badges are large enough to read, and the slider covers no glass" {
+  set_time_limit(3m)
+  tab = phone()
+  tab.visit("/?window=rose-1")
+  tab.click(each("Together", "Apart"))
+  for width in [320, 390, 568, 667, 740, 799, 800, 1024, 1920] {
+    for height in [320, 375, 568, 700, 1080] {
+      if max(width, height) < 568 { continue }
+      tab.resize(width, height)
+      wait(2s)
+      (stage, rail) = (tab.bounding_box(css(".stage")), tab.bounding_box(css(".rail")))
+      expect tab.bounding_boxes(css(".glazing .disc")).all(badge => badge.width >= 16.0)
+      expect is_across(rail, stage)
+      for glass in tab.bounding_boxes(css(".own .grain")) {
+        expect is_across(glass, stage) and not glass.overlaps(rail)
+      }
+    }
+  }
 }
