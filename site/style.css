@@ -4,6 +4,7 @@
 @import "./styles/room.css";
 @import "./styles/controls.css";
 @import "./styles/dialogs.css";
+@import "./styles/narrow.css";
 @import "./styles/portrait.css";
 
 @palette { color: #e0a93b; gray: cool }

@@ -33,7 +33,7 @@
 
 .rail {
   position: absolute;
-  top: 104%;
+  top: max(104%, 96% + 1.4rem); /* The glass ends at 95%. */
   left: 50%;
   z-index: 2;
   translate: -50% -50%;

@@ -1,4 +1,4 @@
-/* On a tall screen, the back sheet slides down, and the controls stay at the bottom. */
+/* On a tall screen, the page scrolls, and the controls stay at the bottom. */
 @media (orientation: portrait) {
   .pane { scroll-margin-block: 1rem 15rem; }
   .game { display: flex; flex-direction: column; height: auto; min-height: 100dvh; }
@@ -14,9 +14,6 @@
   }
 
   .window { --size: inherit; top: calc(0.04 * var(--size)); }
-  .glazing.front { translate: 0 calc(-4% * var(--apart)); }
-  .glazing.back { translate: 0 calc(112% * var(--apart)); }
-  .caption { translate: -240px -550px; font-size: 28px; }
 
   .patches { order: 1; padding: 0.8rem; }
 

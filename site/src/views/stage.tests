@@ -95,7 +95,7 @@ test "on any screen, the badges are large enough to read, and the slider covers 
   set_time_limit(3m)
   tab = phone()
   tab.visit("/?window=rose-1")
-  tab.click(each("Together", "Apart"))
+  tab.tap(each("Together", "Apart"))
   for width in [320, 390, 568, 667, 740, 799, 800, 1024, 1920] {
     for height in [320, 375, 568, 700, 1080] {
       if max(width, height) < 568 { continue }
