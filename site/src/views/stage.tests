@@ -54,6 +54,15 @@ test "on a phone, a hint on the lower sheet is scrolled into sight" {
   expect is_above_the_controls(tab, pane(8))
 }
 
+test "on a phone, a long explanation doesn't cover the pane that it's about" {
+  set_time_limit(2m)
+  tab = phone(375, 553)
+  tab.visit("/?window=rose-10")
+  while tab.count(css(".tag")) == 0 { tab.click("Hint") }
+  wait(2s)
+  expect is_above_the_controls(tab, css(".hinted"))
+}
+
 test "on a phone, the finished window and its light are both in sight" {
   set_time_limit(2m)
   tab = phone()
