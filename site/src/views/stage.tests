@@ -1,6 +1,13 @@
 // These need a real layout, so they run in Chromium.
+import json
 import test_tabs { BoundingBox, BrowserTab, css, open_blank_tab, wait }
+import ../catalog { WindowId }
+import ../design { Design }
+import ../logic/board { Board }
+import ../logic/hint { hint_for }
 import ../playing { pane, solve, symbols_in }
+import ../progress { Progress, Work }
+import ../words
 
 with test_tabs
 
@@ -117,5 +124,58 @@ test "on any screen, the badges are large enough to read, and the slider covers 
         expect is_across(glass, stage) and not glass.overlaps(rail)
       }
     }
+  }
+}
+
+// Whether all of it shows on the part of the stage that the controls leave clear.
+fn is_in_sight(tab: BrowserTab, target: Str) -> Bool {
+  (box, stage) = (tab.bounding_box(target), tab.bounding_box(css(".stage")))
+  box.y >= 0.0
+    and box.y + box.height <= stage.y + stage.height
+    and not box.overlaps(tab.bounding_box(css(".bench")))
+}
+
+// Follows the hints through a window, and returns the board whose hint has the most to say.
+fn wordiest_board(id: WindowId) -> Board {
+  var board = Board(Design(id).puzzle), wordiest = copy board, most = 0
+  while hint_for(board) is some(:step(step)) {
+    length = words.objections(step, board.puzzle.rules).join(" ").size
+    if length > most { (wordiest, most) = (board, length) }
+    board.place(step.move)
+  }
+
+  wordiest
+}
+
+// These windows have the longest explanations in the catalog.
+test "on a small screen, a hint's pane is in sight at each stage, however much the hint says" {
+  set_time_limit(3m)
+  slug = each("lancet-11", "rose-8", "rose-9", "rose-10")
+  id = WindowId.from_slug(slug) else panic("it's in the catalog")
+  var progress = Progress { latest: slug }
+  progress.windows[slug] = Work.of(wordiest_board(id))
+  (width, height) = each((320, 568), (375, 553), (568, 320))
+  tab = phone(width, height)
+  tab.store(:local, "two-layers-of-glass", json.encode(progress))
+  for arrangement in ["Together", "Apart"] {
+    tab.reload()
+    tab.click(arrangement)
+    for _ in 0..2 {
+      tab.click("Hint")
+      wait(1s)
+      expect is_in_sight(tab, css(".hinted"))
+    }
+  }
+}
+
+test "on a small screen, the pane that the keys move to is in sight" {
+  set_time_limit(2m)
+  (width, height) = each((320, 568), (375, 553), (568, 320))
+  tab = phone(width, height)
+  tab.click("Apart")
+  wait(1s)
+  for key in ["f", "right", "right", "down", "down", "right", "right", "f", "up", "up", "left"] {
+    tab.press(key)
+    expect is_in_sight(tab, css(".pane:focus"))
   }
 }
