@@ -8,9 +8,11 @@
 /* With the controls at its side, the stage scrolls by itself, and they stay in reach. */
 @media (orientation: landscape) and (width < 50rem) {
   .game { grid-template-columns: minmax(16rem, 1fr) minmax(0, 21rem); }
+  .corrections { flex-wrap: wrap; }
   .stage { overflow: hidden auto; scrollbar-width: thin; }
   .window { --size: min(96cqw, 72cqh, 18rem); top: max(0.04 * var(--size), 50cqh - 1.08 * var(--size)); }
   .finished .window { --size: min(80cqw, 62cqh, 18rem); }
+  .pane { scroll-margin-block: 1rem; }
   .rail { padding: 0 0.3rem; font-size: 0.85rem; }
   .rail input { width: 25cqw; }
 }

@@ -1,6 +1,9 @@
 /* On a tall screen, the page scrolls, and the controls stay at the bottom. */
 @media (orientation: portrait) {
-  .pane { scroll-margin-block: 1rem 15rem; }
+  /* A pane is scrolled clear of the controls, which are tallest while they explain a hint. */
+  .pane { scroll-margin-block: 1rem 18rem; }
+  .game:has(.message li) .pane { scroll-margin-bottom: 23rem; }
+
   .game { display: flex; flex-direction: column; height: auto; min-height: 100dvh; }
   .game > header { flex-wrap: nowrap; padding: 0.4rem 0.4rem 0.4rem 0.8rem; }
   .game > header button { flex: none; }

@@ -7,9 +7,10 @@ import ./sheet { Sheet }
 import ./textures { Textures }
 
 pub view Stage() {
-  // On a phone, a pane on the lower sheet may be out of sight. This waits for the sheets to glide.
+  // On a phone, a pane may be out of sight, or under the hint's own words. This waits for the
+  // sheets to glide.
   task show_hinted_pane {
-    restart on game.hinted_pane, sheets.is_apart
+    restart on game.remark, sheets.is_apart
 
     pane = game.hinted_pane else return
     await sleep(600ms)

@@ -119,7 +119,7 @@ test "on any screen, the badges are large enough to read, and the slider covers 
       wait(2s)
       (stage, rail) = (tab.bounding_box(css(".stage")), tab.bounding_box(css(".rail")))
       expect tab.bounding_boxes(css(".glazing .disc")).all(badge => badge.width >= 16.0)
-      expect is_across(rail, stage)
+      expect is_across(rail, stage) and not tab.overflows_horizontally(css("html"))
       for glass in tab.bounding_boxes(css(".own .grain")) {
         expect is_across(glass, stage) and not glass.overlaps(rail)
       }
