@@ -61,6 +61,21 @@ test "holding Enter doesn't make a pane flicker" {
   expect symbols_in(tab, 0) == ["heart"]
 }
 
+test "holding H doesn't give the answer away" {
+  tab = open_tab("/")
+  tab.key_down("h")
+  for _ in 0..45 { tab.key_repeat("h") }
+  expect message(tab) == "The outlined pane on the back sheet can be worked out now."
+}
+
+test "holding Delete takes out the glass, and leaves the notes under it" {
+  tab = open_tab("/")
+  for key in ["n", "enter", "n", "enter"] { tab.press_in(pane(0), key) }
+  tab.key_down("delete")
+  tab.key_repeat("delete")
+  expect tab.name_of(pane(0)) == "Front pane 1, maybe ruby"
+}
+
 test "Delete leaves a finished window alone" {
   tab = open_tab("/")
   solve(tab)
