@@ -1,4 +1,4 @@
-import test_tabs { css, open_tab, role }
+import test_tabs { BrowserTab, css, open_tab, role }
 import ./playing { message, pane, solve, symbols_in }
 
 with test_tabs
@@ -74,6 +74,51 @@ test "holding Delete takes out the glass, and leaves the notes under it" {
   tab.key_down("delete")
   tab.key_repeat("delete")
   expect tab.name_of(pane(0)) == "Front pane 1, maybe ruby"
+}
+
+// All that a key can change.
+fn state_of(tab: BrowserTab) -> List<Text> {
+  List.filled_by(15, number => tab.name_of(pane(number)))
+    + tab.texts(css("[aria-pressed=true]"))
+    + [tab.name_of(css(":focus")), message(tab)]
+}
+
+// The keys come from the list of commands, so one that's added later is tried too.
+test "a key that's held acts once, unless it's for moving about or for Undo and Redo" {
+  once = commands.filter(it => it.id is not (:undo | :redo)).map(it => "{it.keys}")
+  key = each(once + ["enter", "space", "delete", "backspace"])
+  tab = open_tab("/")
+  for step in ["n", "enter", "n", "enter", if key == "2" { "3" } else { "2" }] {
+    tab.press_in(pane(0), step)
+  }
+
+  before = state_of(tab)
+  tab.key_down(key)
+  pressed = state_of(tab)
+  expect pressed != before
+  for _ in 0..3 {
+    tab.key_repeat(key)
+    expect state_of(tab) == pressed
+  }
+}
+
+test "the arrows, Undo and Redo go on while they're held" {
+  tab = open_tab("/")
+  solve(tab, 4)
+  tab.focus(pane(0))
+  tab.key_down("right")
+  tab.key_repeat("right")
+  tab.key_up("right")
+  expect tab.is_focused(pane(2))
+
+  // Ctrl stays down, so the second round is Redo.
+  for (modifier, colored) in [("ctrl", 1), ("shift", 4)] {
+    tab.key_down(modifier)
+    tab.key_down("z")
+    for _ in 0..2 { tab.key_repeat("z") }
+    tab.key_up("z")
+    expect message(tab) == "{colored} of 15 panes colored."
+  }
 }
 
 test "Delete leaves a finished window alone" {
