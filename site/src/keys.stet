@@ -26,6 +26,9 @@ var listener = shortcuts.Listener()
 // Hears a key anywhere on the page.
 pub fn press(event: KeyEvent) {
   action = @listener.press(event, commands) else return
+
+  // If they repeated, a held H would give the answer away, and the switches would flicker.
+  if event.repeat and action is not (:undo | :redo) { return }
   match action {
     :pick(tool) => game.pick(tool)
     :other_sheet => go_to_other_sheet()
@@ -45,7 +48,7 @@ pub fn press_on(pane: Size, event: KeyEvent) {
   if event.alt or event.ctrl or event.meta { return }
   match event.key {
     "Enter" | " " => if not event.repeat { game.touch(pane) }
-    "Delete" | "Backspace" => game.erase(pane)
+    "Delete" | "Backspace" => if not event.repeat { game.erase(pane) }
     "ArrowLeft" => move_from(pane, :left)
     "ArrowRight" => move_from(pane, :right)
     "ArrowUp" => move_from(pane, :up)
