@@ -41,6 +41,14 @@ test "two tabs on one window share their work, and neither can undo the other's"
   expect one.is_disabled("Undo")
 }
 
+test "a window that another tab finishes closes its sheets here too, and lets the sun through" {
+  (one, other) = (open_tab("/"), open_tab("/"))
+  one.click("Apart")
+  expect one.count(css(".apart")) == 1
+  solve(other)
+  expect message(one).starts_with("The sun comes through.") and one.count(css(".apart")) == 0
+}
+
 test "a tab on another window disturbs nothing" {
   (one, other) = (open_tab("/"), open_tab("/?window=chapel-2"))
   color(one, 0, "Ruby")
