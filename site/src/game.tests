@@ -23,6 +23,7 @@ type Play =
   | undo
   | redo
   | start_over
+  | slide_apart
   | reload
   | change_tabs
 
@@ -175,6 +176,7 @@ fn take_step(tab: BrowserTab, play: Play, edit model: Model) {
       press(tab, "Start over")
       model.change_to(List.filled(15, Cell {}))
     }
+    :slide_apart => tab.click("Apart")
     :reload => {
       tab.reload()
       model.trail = Trail {}
@@ -191,7 +193,14 @@ fn check_game(plays: [Play], is_nearly_done: Bool) {
   var tabs = [open_tab("/"), open_tab("/")]
   tabs[0].store(:local, "two-layers-of-glass", json.encode(progress))
   for play in plays {
+    was_solved = model.is_solved()
     take_step(tabs[0], play, edit model)
+
+    // The light only shows with the sheets together, so finishing has to close them in each tab.
+    if model.is_solved() and not was_solved {
+      for tab in tabs { expect tab.count(css(".stage.apart")) == 0 }
+    }
+
     if play == :change_tabs { tabs.reverse() }
     check_tab(tabs[0], model, model.trail)
     check_tab(tabs[1], model, model.other_trail)
@@ -229,6 +238,14 @@ test "a finished window takes no more moves, in either tab" {
     [Play.put(:middle, :cobalt)] + strays + [:change_tabs] + strays + [:start_over, :undo],
     true,
   )
+}
+
+test "however a window comes to be finished, the sun shows in both tabs" {
+  set_time_limit(2m)
+  last = Play.put(:middle, :cobalt)
+  ways: List<List<Play>> = [[last], [:hint(3)], [last, :undo, :redo], [last, :start_over, :undo]]
+  part_both: List<Play> = [:slide_apart, :change_tabs, :slide_apart, :change_tabs]
+  check_game(each(ways).flat_map(play => part_both + [play]), true)
 }
 
 test "a hint that's half given is dropped by an undo or a redo" {
