@@ -69,7 +69,7 @@ fn catch_up() {
   if newest == @board { return }
   @board = newest
   @history.clear()
-  @remark = none
+  show_change()
 }
 
 fn save() {
@@ -146,7 +146,12 @@ pub fn step_forward() {
 }
 
 fn after_change() {
-  @remark = none
   save()
+  show_change()
+}
+
+// This follows every change to the board, whichever tab made it.
+fn show_change() {
+  @remark = none
   if @is_finished { sheets.slide(false) }
 }
