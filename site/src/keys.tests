@@ -43,6 +43,14 @@ test "F and Tab go to the other sheet, and bring it to the top" {
   expect tab.is_focused(pane(0)) and tab.count(css(".front.active")) == 1
 }
 
+test "with the sheets apart, the pane that the keys are on is outlined on the other sheet" {
+  tab = open_tab("/")
+  tab.press("s")
+  tab.press_in(pane(0), "left")
+  expect tab.count(css(".back .shadow")) == 1
+  expect tab.attribute(css(".back .shadow"), "d") == tab.attribute(pane(7), "d")
+}
+
 test "S slides, N takes up the pencil, and H goes to the pane that it hints at" {
   tab = open_tab("/")
   tab.press("s")
