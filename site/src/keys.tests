@@ -51,6 +51,25 @@ test "with the sheets apart, the pane that the keys are on is outlined on the ot
   expect tab.attribute(css(".back .shadow"), "d") == tab.attribute(pane(7), "d")
 }
 
+// How many things are drawn on each sheet, and the shape of any outline from the other.
+fn drawing_of(tab: BrowserTab) -> List<(Int, Text?)> {
+  Side.all.map(side => {
+    shadow = css(".{side.name} .shadow")
+    outline = if tab.count(shadow) > 0 { tab.attribute(shadow, "d") } else { none }
+    (tab.count(css(".{side.name} *")), outline)
+  })
+}
+
+test "whatever pointing at a pane draws, the focus draws too, and both take it away again" {
+  (by_mouse, by_keys) = (open_tab("/"), open_tab("/"))
+  for tab in [by_mouse, by_keys] { tab.press("s") }
+  for target in List.filled_by(15, number => pane(number)) + ["Gold"] {
+    by_mouse.hover(target)
+    by_keys.focus(target)
+    expect drawing_of(by_keys) == drawing_of(by_mouse)
+  }
+}
+
 test "S slides, N takes up the pencil, and H goes to the pane that it hints at" {
   tab = open_tab("/")
   tab.press("s")
