@@ -12,6 +12,7 @@ pub var top = Side.front
 // Notes are only made with the sheets apart, where they can be seen.
 pub var is_noting = false
 
+// The pane that the pointer or the focus came to last, until it leaves.
 pub var pointed_at: Size? = none
 
 // The pane that had the focus last.
@@ -37,12 +38,17 @@ pub fn toggle_noting() {
   if @is_noting { slide(true) }
 }
 
-pub fn point_at(pane: Size?) { @pointed_at = pane }
+pub fn point_at(pane: Size) { @pointed_at = pane }
+
+pub fn leave(pane: Size) {
+  if @pointed_at == pane { @pointed_at = none }
+}
 
 // A pane that gets the focus brings its sheet to the top, so that it can be seen.
 pub fn visit(pane: Size, side: Side) {
   @cursor = pane
   @top = side
+  point_at(pane)
 }
 
 pub fn reset() {

@@ -82,8 +82,9 @@ view Pane(pane: Size, side: Side) {
     on.click={game.touch(pane)}
     on.keydown={keys.press_on(pane, event)}
     on.focus={sheets.visit(pane, side)}
+    on.blur={sheets.leave(pane)}
     on.pointerenter={sheets.point_at(pane)}
-    on.pointerleave={sheets.point_at(none)}
+    on.pointerleave={sheets.leave(pane)}
   />
 }
 
