@@ -5,7 +5,7 @@ import ../catalog { WindowId }
 import ../design { Design }
 import ../logic/board { Board }
 import ../logic/hint { hint_for }
-import ../playing { pane, solve, symbols_in }
+import ../playing { color, first_solution, message, pane, solve, symbols_in }
 import ../progress { Progress, Work }
 import ../words
 
@@ -178,4 +178,38 @@ test "on a small screen, the pane that the keys move to is in sight" {
     tab.press(key)
     expect is_in_sight(tab, css(".pane:focus"))
   }
+}
+
+// Whether every match lies wholly within a screen of this size.
+fn is_on_screen(tab: BrowserTab, target: Str, screen: (Int, Int)) -> Bool {
+  tab.bounding_boxes(target).all(box => {
+    box.x >= 0.0
+      and box.x + box.width <= F64(screen.0)
+      and box.y >= 0.0
+      and box.y + box.height <= F64(screen.1)
+  })
+}
+
+test "on a phone on its side, a hint can be read with its pane in sight" {
+  set_time_limit(2m)
+  screen = each((667, 375), (568, 320), (844, 390))
+  tab = phone(screen.0, screen.1)
+  tab.visit("/?window=rose-12")
+  for (button, next) in [("Hint", "Explain"), ("Explain", "Make it cobalt")] {
+    tab.tap(button)
+    wait(1s)
+    expect is_on_screen(tab, css(".message"), screen) and is_on_screen(tab, next, screen)
+    expect is_in_sight(tab, css(".hinted"))
+  }
+}
+
+test "on a phone on its side, a refusal and the finale are in sight" {
+  set_time_limit(2m)
+  tab = phone(667, 375)
+  for number in [0, 2] { color(tab, number, "Ruby") }
+  expect symbols_in(tab, 2) == []
+  expect message(tab) == "That pane shares an edge with a ruby one, so it can't be ruby too."
+  expect is_on_screen(tab, css(".refusal"), (667, 375))
+  for number in 1..15 { color(tab, number, first_solution[number]) }
+  expect is_on_screen(tab, "Next: Chapel 2", (667, 375))
 }
