@@ -4,6 +4,7 @@ import test_tabs { BoundingBox, BrowserTab, css, open_blank_tab, wait }
 import ../catalog { WindowId }
 import ../design { Design }
 import ../logic/board { Board }
+import ../logic/glass { Glass }
 import ../logic/hint { hint_for }
 import ../playing { color, first_solution, message, pane, solve, symbols_in }
 import ../progress { Progress, Work }
@@ -147,16 +148,22 @@ fn wordiest_board(id: WindowId) -> Board {
   wordiest
 }
 
+// Opens a window that has this work saved.
+fn resume(tab: BrowserTab, id: WindowId, work: Work) {
+  var progress = Progress {}
+  progress.windows[id.slug()] = work
+  tab.store(:local, "two-layers-of-glass", json.encode(progress))
+  tab.visit("/?window={id.slug()}")
+}
+
 // These windows have the longest explanations in the catalog.
 test "on a small screen, a hint's pane is in sight at each stage, however much the hint says" {
   set_time_limit(3m)
   slug = each("lancet-11", "rose-8", "rose-9", "rose-10")
   id = WindowId.from_slug(slug) else panic("it's in the catalog")
-  var progress = Progress { latest: slug }
-  progress.windows[slug] = Work.of(wordiest_board(id))
   (width, height) = each((320, 568), (375, 553), (568, 320))
   tab = phone(width, height)
-  tab.store(:local, "two-layers-of-glass", json.encode(progress))
+  resume(tab, id, Work.of(wordiest_board(id)))
   for arrangement in ["Together", "Apart"] {
     tab.reload()
     tab.click(arrangement)
@@ -212,4 +219,94 @@ test "on a phone on its side, a refusal and the finale are in sight" {
   expect is_on_screen(tab, css(".refusal"), (667, 375))
   for number in 1..15 { color(tab, number, first_solution[number]) }
   expect is_on_screen(tab, "Next: Chapel 2", (667, 375))
+}
+
+// The smallest screens, some common ones, and those on each side of where the layout changes.
+const screens: List<(Int, Int)> = [
+  (320, 568), (320, 769), (375, 667), (390, 800), (481, 568), (568, 568), (820, 1180),
+  (568, 320), (667, 375), (799, 320), (800, 320), (844, 390), (641, 640), (642, 641),
+  (1024, 641), (1920, 320), (1920, 1080),
+]
+
+// How far a player may have scrolled the page by hand.
+const to_top = -2000.0
+const to_bottom = 2000.0
+
+fn resize(tab: BrowserTab, screen: (Int, Int)) {
+  tab.resize(screen.0, screen.1)
+  wait(1.3s)
+}
+
+fn check_remark(tab: BrowserTab, start: Str, screen: (Int, Int)) {
+  expect message(tab).starts_with(start)
+  if tab.count(css(".hinted")) > 0 {
+    wait(700ms)
+    expect is_on_screen(tab, css(".hinted"), screen) and is_in_sight(tab, css(".hinted"))
+  }
+
+  expect is_on_screen(tab, css(".message, .message :is(p, li, button)"), screen)
+}
+
+// This and the next use keys and events, since a test's click would scroll the page by itself.
+test "on any screen, the longest hint comes wholly into sight at each stage, with its pane" {
+  set_time_limit(10m)
+  (tab, id) = (phone(), WindowId { frame: :rose, number: 10 })
+  tab.set_frame_rate(4)
+  resume(tab, id, Work.of(wordiest_board(id)))
+  for screen in screens {
+    resize(tab, screen)
+    for (distance, start) in [(to_bottom, "The outlined pane"), (to_top, "Not ruby")] {
+      tab.scroll_by(css(".bench"), 0.0, distance)
+      tab.press("h")
+      check_remark(tab, start, screen)
+    }
+
+    for key in ["h", "ctrl+z", "s"] { tab.press(key) }
+  }
+}
+
+// The first window, full and right but for its last pane, which wants the ruby that's in hand.
+fn one_move_from_the_end() -> Work {
+  Work {
+    placed: first_solution[..14].map(name => Glass.from_name(name.lower_ascii()))
+      + [some(Glass.cobalt)],
+  }
+}
+
+test "on any screen, each refusal, a mistake's hint and the finale come wholly into sight" {
+  set_time_limit(10m)
+  tab = phone()
+  tab.set_frame_rate(4)
+  resume(tab, catalog.first, one_move_from_the_end())
+  notes = css(".notes")
+  steps: List<(F64, List<Text>, Text)> = [
+    (to_top, [pane(2)], "That pane shares"),
+    (to_bottom, [pane(2)], "That pane shares"),
+    (to_top, [notes, pane(2)], "Notes go on empty panes"),
+    (to_top, [notes, "Hint"], "The outlined pane"),
+    (to_bottom, [pane(14)], "The sun comes through"),
+  ]
+
+  for screen in screens {
+    resize(tab, screen)
+    for (distance, targets, start) in steps {
+      tab.scroll_by(css(".bench"), 0.0, distance)
+      for target in targets { tab.fire_event(target, "click") }
+      check_remark(tab, start, screen)
+    }
+
+    tab.press("ctrl+z")
+  }
+}
+
+test "a hint comes wholly into sight again when the phone is turned" {
+  set_time_limit(2m)
+  tab = phone(320, 568)
+  tab.visit("/?window=rose-8")
+  for _ in 0..2 { tab.tap("Hint") }
+  wait(1s)
+  for screen in [(568, 320), (320, 568)] {
+    resize(tab, screen)
+    check_remark(tab, "Not ruby", screen)
+  }
 }
