@@ -4,6 +4,7 @@
 @import "./styles/room.css";
 @import "./styles/controls.css";
 @import "./styles/dialogs.css";
+@import "./styles/compact.css";
 @import "./styles/narrow.css";
 @import "./styles/portrait.css";
 

@@ -24,6 +24,9 @@ pub var board = saved_board()
 pub var tool = Tool.glass(:ruby)
 pub var remark: Remark? = none
 
+// This tells a remark that's made again from one that's still showing.
+pub var remarks_made = 0
+
 var history = undo.History<Board>.new()
 
 // The board in play is the one for the window that's drawn, and a hint is about the board as it is.
@@ -101,15 +104,20 @@ pub fn erase(pane: Size) {
 
 fn place(move: Move) {
   change(it => it.place(move))
-  if @board.placed[move.pane] != move.glass { @remark = :refused(move) }
+  if @board.placed[move.pane] != move.glass { say(:refused(move)) }
 }
 
 fn note(pane: Size, glass: Glass) {
   if @board.placed[pane] is none {
     change(it => it.toggle_note(pane, glass))
   } else {
-    @remark = :no_room_for_notes
+    say(:no_room_for_notes)
   }
+}
+
+fn say(remark: Remark) {
+  @remark = remark
+  @remarks_made += 1
 }
 
 // Each time that it's asked, the hint goes one stage further.
@@ -118,13 +126,13 @@ pub fn ask_for_hint() {
     some(:nudge(:mistake(pane))) => erase(pane)
     some(:nudge(:step(step))) => {
       if not step.panes_mentioned().is_empty() { sheets.slide(true) }
-      @remark = :explanation(step)
+      say(:explanation(step))
     }
     some(:explanation(step)) => place(step.move)
     else => {
       hint = hint_for(@board) else return
       sheets.turn_to(@design.pattern.side_of(hint.pane()))
-      @remark = :nudge(hint)
+      say(:nudge(hint))
     }
   }
 }

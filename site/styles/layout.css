@@ -2,7 +2,7 @@
 .game {
   display: grid;
   grid-template: "stage header" auto "stage bench" auto "stage patches" minmax(0, 1fr) / minmax(0, 1fr) 21rem;
-  height: 100dvh;
+  min-height: 100dvh;
   background: var(--night);
 }
 
@@ -13,3 +13,14 @@ h1 { width: 100%; font-size: 1.7rem; font-weight: 500; color: var(--candle); }
 .bench { grid-area: bench; display: grid; gap: 0.9rem; padding: 1rem 1.25rem; }
 /* This is positioned so that it also holds the words that only a screen reader gets. */
 .patches { grid-area: patches; position: relative; overflow-y: auto; padding: 0 1.25rem 1rem; }
+
+/* If the page has to scroll to show a message, the stage stays where it is. */
+@media (orientation: landscape) {
+  .stage { position: sticky; top: 0; height: 100dvh; }
+  .message { scroll-margin-block: 0.4rem; }
+}
+
+/* Given the height, the patches scroll by themselves. Otherwise the whole column does. */
+@media (orientation: landscape) and (height > 40rem) {
+  .patches { contain: size; }
+}

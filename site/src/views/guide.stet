@@ -6,7 +6,7 @@ import ./hints { Explanation, GoOn, Nudge }
 import ./symbols { Badge }
 
 pub view Message() {
-  <div class="message" role="status">
+  <div id="message" class="message" role="status">
     match game.remark {
       some(:refused(move)) => <p class="refusal">
         "That pane shares an edge with a {move.glass.name} one, so it can't be {move.glass.name} too."

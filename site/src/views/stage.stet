@@ -1,4 +1,5 @@
 // The window in its wall.
+import viewport
 import ../game
 import ../sheets
 import ./light { Light }
@@ -7,20 +8,25 @@ import ./sheet { Sheet }
 import ./textures { Textures }
 
 pub view Stage() {
-  // On a phone, a pane may be out of sight, or under the hint's own words. This waits for the
-  // sheets to glide.
-  task show_hinted_pane {
-    restart on game.remark, sheets.is_apart
-
-    pane = game.hinted_pane else return
-    await sleep(600ms)
-    Window.scroll_into_view("pane-{pane}")
-  }
-
   task show_whole_window {
     restart on game.is_finished, game.id
 
     Window.scroll_into_view("top")
+    if game.is_finished { Window.scroll_into_view("message") }
+  }
+
+  // On a phone, a remark may be out of sight, and so may a hint's pane.
+  task show_remark {
+    run while game.remark is not none
+    restart on game.remarks_made, sheets.is_apart, viewport.width
+
+    Window.scroll_into_view("message")
+    pane = game.hinted_pane else return
+
+    // This waits for the sheets to glide. Showing the pane can move the words, so they go last.
+    await sleep(600ms)
+    Window.scroll_into_view("pane-{pane}")
+    Window.scroll_into_view("message")
   }
 
   <div

@@ -225,7 +225,7 @@ test "on a phone on its side, a refusal and the finale are in sight" {
 const screens: List<(Int, Int)> = [
   (320, 568), (320, 769), (375, 667), (390, 800), (481, 568), (568, 568), (820, 1180),
   (568, 320), (667, 375), (799, 320), (800, 320), (844, 390), (641, 640), (642, 641),
-  (1024, 641), (1920, 320), (1920, 1080),
+  (568, 480), (568, 481), (1024, 641), (1920, 320), (1920, 1080),
 ]
 
 // How far a player may have scrolled the page by hand.
@@ -309,4 +309,14 @@ test "a hint comes wholly into sight again when the phone is turned" {
     resize(tab, screen)
     check_remark(tab, "Not ruby", screen)
   }
+}
+
+test "on an upright phone, a refusal leaves the page where it was" {
+  tab = phone(320, 568)
+  tab.click("Apart")
+  wait(1s)
+  color(tab, 8, "Ruby")
+  before = tab.bounding_box(pane(9))
+  tab.fire_event(pane(9), "click")
+  expect tab.count(css(".refusal")) == 1 and tab.bounding_box(pane(9)) == before
 }
