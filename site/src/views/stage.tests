@@ -73,12 +73,14 @@ test "on a phone, a long explanation doesn't cover the pane that it's about" {
 
 test "on a phone, the finished window and its light are both in sight" {
   set_time_limit(2m)
-  tab = phone()
+  screen = each((390, 800), (320, 568))
+  tab = phone(screen.0, screen.1)
   tab.click("Apart")
   solve(tab)
   wait(4s)
   expect is_above_the_controls(tab, css(".front .rim"))
   expect is_above_the_controls(tab, css(".sunlight g"))
+  expect is_on_screen(tab, "Next: Chapel 2", screen)
 }
 
 test "a tap on each badge reaches that patch's two panes" {
