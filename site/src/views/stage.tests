@@ -225,7 +225,7 @@ test "on a phone on its side, a refusal and the finale are in sight" {
 
 // The smallest screens, some common ones, and those on each side of where the layout changes.
 const screens: List<(Int, Int)> = [
-  (320, 568), (320, 769), (375, 667), (390, 800), (481, 568), (568, 568), (820, 1180),
+  (320, 568), (320, 705), (375, 667), (390, 800), (481, 568), (568, 568), (820, 1180),
   (568, 320), (667, 375), (799, 320), (800, 320), (844, 390), (641, 640), (642, 641),
   (568, 480), (568, 481), (1024, 641), (1920, 320), (1920, 1080),
 ]
@@ -321,4 +321,28 @@ test "on an upright phone, a refusal leaves the page where it was" {
   before = tab.bounding_box(pane(9))
   tab.fire_event(pane(9), "click")
   expect tab.count(css(".refusal")) == 1 and tab.bounding_box(pane(9)) == before
+}
+
+// A rose is the widest window, and throws the widest light.
+fn finished_rose() -> BrowserTab {
+  (tab, id) = (phone(), WindowId { frame: :rose, number: 12 })
+  tab.set_frame_rate(4)
+  resume(tab, id, Work { placed: Design(id).puzzle.solution.map(glass => some(glass)) })
+  wait(4s)
+  tab
+}
+
+test "on any screen, no control covers a finished window or its light" {
+  set_time_limit(5m)
+  tab = finished_rose()
+  for screen in screens {
+    resize(tab, screen)
+    for target in [css(".front .rim"), css(".sunlight g")] {
+      expect is_in_sight(tab, target)
+      expect not tab.bounding_box(target).overlaps(tab.bounding_box(css(".rail")))
+
+      // Where the window is drawn larger, its light may run off the side.
+      if screen.0 <= screen.1 <= 667 { expect is_on_screen(tab, target, screen) }
+    }
+  }
 }
