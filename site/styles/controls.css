@@ -33,7 +33,7 @@
 
 .rail {
   position: absolute;
-  top: max(104%, 96% + 1.4rem); /* The glass ends at 95%. */
+  top: clamp(104%, 96% + 1.4rem, 105%); /* The glass ends at 95%, and its light begins at 114%. */
   left: 50%;
   z-index: 2;
   translate: -50% -50%;
@@ -49,6 +49,7 @@
 .rail button { padding: 0.45rem 0.5rem; color: var(--muted-foreground); }
 .rail button:is(:hover, [aria-pressed="true"]) { color: var(--candle); }
 .rail input { width: 8rem; accent-color: var(--candle); cursor: ew-resize; }
+.finished .rail button { padding-block: 0.25rem; }
 
 .finale b { display: block; font: 1.25rem var(--font-heading); color: var(--candle); }
 .message button { margin-top: 0.6rem; }

@@ -36,4 +36,15 @@
   .message:has(.finale) { display: flex; align-items: center; justify-content: space-between; gap: 0.5rem; }
   .message:has(.finale) > * { margin: 0.2rem 0; }
   .message .primary { flex: none; }
+  .finale b { font-size: min(5vw, 1.25rem); }
+
+  /* The view draws back until the window and its light fit above the controls. */
+  .game:has(.finished:not(.apart)) { height: 100dvh; }
+  .stage.finished:not(.apart) { flex-basis: 0; min-height: 0; }
+  .finished:not(.apart) .window { --size: min(var(--widest, 96vw), 46dvh, 64cqh); }
+}
+
+/* On a small phone, it takes in the light's whole width too. */
+@media (orientation: portrait) and (max-height: 44rem) {
+  .finished { --widest: 65vw; }
 }

@@ -9,8 +9,10 @@
 }
 
 /* At the end, the view draws back to take in the floor. */
+.window { transition: ease-in-out; transition-property: top, left, width, height; }
+.finished .window { transition-duration: 1.2s; }
 @media (orientation: landscape) {
-  .window { transition: 1.2s ease-in-out; transition-property: top, left, width, height; }
+  .window { transition-duration: 1.2s; }
   .finished .window { --size: min(49cqw, 62cqh); }
 }
 
