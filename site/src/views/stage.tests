@@ -346,3 +346,17 @@ test "on any screen, no control covers a finished window or its light" {
     }
   }
 }
+
+fn are_names_clear(tab: BrowserTab) -> Bool {
+  (names, rail) = (tab.bounding_boxes(css(".caption")), tab.bounding_box(css(".rail")))
+  names.size == 2 and not names.any(name => name.overlaps(rail))
+}
+
+test "on a phone on its side, the slider covers neither sheet's name" {
+  set_time_limit(2m)
+  screen = each((844, 390), (667, 375), (568, 320))
+  tab = phone(screen.0, screen.1)
+  tab.tap("Apart")
+  wait(1s)
+  expect are_names_clear(tab)
+}
