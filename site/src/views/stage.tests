@@ -360,3 +360,18 @@ test "on a phone on its side, the slider covers neither sheet's name" {
   wait(1s)
   expect are_names_clear(tab)
 }
+
+test "on any screen, each sheet's name is on the stage, and clear of the slider" {
+  set_time_limit(5m)
+  is_finished = each(false, true)
+  tab = if is_finished { finished_rose() } else { phone() }
+  tab.tap("Apart")
+  for screen in screens + [(800, 481), (900, 600), (1073, 577), (1920, 481)] {
+    resize(tab, screen)
+    expect are_names_clear(tab)
+    stage = tab.bounding_box(css(".stage"))
+    for name in tab.bounding_boxes(css(".caption")) {
+      expect is_across(name, stage) and name.y >= stage.y
+    }
+  }
+}
