@@ -44,6 +44,13 @@
 .shadow { fill: #fff2; stroke: #fff; stroke-width: 2.5; stroke-dasharray: 7 6; }
 .note .mark { stroke: var(--lead); stroke-width: 3; paint-order: stroke; stroke-linejoin: round; }
 
+/* Under two small sheets, the names move outward, past the ends of the slider. */
+@container (width < 46rem) or (height < 36rem) {
+  .front { --outward: -200px; }
+  .back { --outward: 200px; }
+  .caption { translate: var(--outward) 0; }
+}
+
 /* Symbols are drawn in a light shade of their glass, so that they show on a dark ground. */
 .mark.ruby { fill: #ff6678; }
 .mark.gold { fill: #ffcc3d; }
