@@ -375,3 +375,11 @@ test "on any screen, each sheet's name is on the stage, and clear of the slider"
     }
   }
 }
+
+test "a finished window that's slid apart has badges large enough to read" {
+  set_time_limit(5m)
+  tab = finished_rose()
+  tab.tap("Apart")
+  resize(tab, (568, 320))
+  expect tab.bounding_boxes(css(".glazing .disc")).all(badge => badge.width >= 16.0)
+}
