@@ -376,10 +376,12 @@ test "on any screen, each sheet's name is on the stage, and clear of the slider"
   }
 }
 
-test "a finished window that's slid apart has badges large enough to read" {
+test "on any screen, a finished window that's slid apart has badges large enough to read" {
   set_time_limit(5m)
   tab = finished_rose()
   tab.tap("Apart")
-  resize(tab, (568, 320))
-  expect tab.bounding_boxes(css(".glazing .disc")).all(badge => badge.width >= 16.0)
+  for screen in screens {
+    resize(tab, screen)
+    expect tab.bounding_boxes(css(".glazing .disc")).all(badge => badge.width >= 16.0)
+  }
 }
