@@ -11,7 +11,7 @@
   .corrections { flex-wrap: wrap; }
   .stage { overflow: hidden auto; scrollbar-width: thin; }
   .window { --size: min(96cqw, 72cqh, 18rem); top: max(0.04 * var(--size), 50cqh - 1.08 * var(--size)); }
-  .finished .window { --size: min(80cqw, 62cqh, 18rem); }
+  .finished .window { --size: max(var(--smallest), min(80cqw, 62cqh, 18rem)); }
   .pane { scroll-margin-block: 1rem; }
   .rail { padding: 0 0.3rem; font-size: 0.85rem; }
   .rail input { width: 25cqw; }

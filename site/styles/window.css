@@ -8,12 +8,12 @@
   height: var(--size);
 }
 
-/* At the end, the view draws back to take in the floor. */
+/* At the end, the view draws back to take in the floor, but not too far to read a badge that shows. */
 .window { transition: ease-in-out; transition-property: top, left, width, height; }
-.finished .window { transition-duration: 1.2s; }
+.finished .window { --smallest: calc(14rem * var(--apart)); transition-duration: 1.2s; }
 @media (orientation: landscape) {
   .window { transition-duration: 1.2s; }
-  .finished .window { --size: min(49cqw, 62cqh); }
+  .finished .window { --size: max(var(--smallest), min(49cqw, 62cqh)); }
 }
 
 .layer { position: absolute; inset: 0; width: 100%; height: 100%; overflow: visible; pointer-events: none; }
