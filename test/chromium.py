@@ -98,6 +98,17 @@ class Tab:
           }
         }""")
 
+    def take_picture(self):
+        """Leaves the screen's pixels in the page, as the 2D context `picture`."""
+        self.settle()
+        self.run("""async png => {
+          const bytes = Uint8Array.from(atob(png), letter => letter.charCodeAt(0))
+          const image = await createImageBitmap(new Blob([bytes]))
+          window.picture = new OffscreenCanvas(image.width, image.height)
+            .getContext("2d", {willReadFrequently: true})
+          picture.drawImage(image, 0, 0)
+        }""", self.call("Page.captureScreenshot", optimizeForSpeed=True)["data"])
+
 
 class QuietFiles(http.server.SimpleHTTPRequestHandler):
     def log_message(self, *_):

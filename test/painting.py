@@ -58,14 +58,7 @@ class Screen:
 
     def __init__(self, tab):
         self.tab = tab
-        tab.settle()
-        tab.run("""async png => {
-          const bytes = Uint8Array.from(atob(png), letter => letter.charCodeAt(0))
-          const image = await createImageBitmap(new Blob([bytes]))
-          window.picture = new OffscreenCanvas(image.width, image.height)
-            .getContext("2d", {willReadFrequently: true})
-          picture.drawImage(image, 0, 0)
-        }""", tab.call("Page.captureScreenshot", optimizeForSpeed=True)["data"])
+        tab.take_picture()
 
     def colors(self, selector, points, shift=(0, 0)):
         return self.tab.run("""(selector, points, shift) => {
