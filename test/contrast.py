@@ -29,6 +29,20 @@ MEASURE = """selector => [...document.querySelectorAll(selector)].flatMap(button
   return [[range.toString(), isPicked, all[all.length >> 1], words[0], words.at(-1)]]
 })"""
 
+# The names come from the page, so a switch that's added later is tried too.
+SWITCHES = """() => [...document.querySelectorAll("[aria-pressed]")]
+  .map(button => button.textContent.trim())"""
+
+
+def point_at(tab, name):
+    tab.settle()
+    x, y = tab.run("""name => {
+      const box = [...document.querySelectorAll("button")]
+        .find(button => button.textContent.trim() == name).getBoundingClientRect()
+      return [box.x + box.width / 2, box.y + box.height / 2]
+    }""", name)
+    tab.call("Input.dispatchMouseEvent", type="mouseMoved", x=x, y=y)
+
 
 def contrast(one, other):
     return (max(one, other) + 0.05) / (min(one, other) + 0.05)
@@ -53,8 +67,20 @@ def faults_in_mode(tab, mode):
         features=[{"name": name, "value": value} for name, value in features.items()],
     )
     tab.open_window("chapel-1")
-    tab.click("Gold")
-    yield from faults_in(tab, ".glasses button")
+    for name in tab.run(SWITCHES):
+        tab.click(name)
+        point_at(tab, name)
+        yield from faults_in(tab, "button:enabled")
+
+    # The gallery has other colors for a window that's finished.
+    for hints in [0, 45]:
+        for _ in range(hints):
+            tab.click("Hint")
+        tab.click("Chapel 1")
+        for name in ["1", "2"]:
+            point_at(tab, name)
+            yield from faults_in(tab, "dialog button")
+        tab.click("[aria-label=Close]")
 
 
 with chromium.open_tab() as tab:
