@@ -55,3 +55,12 @@
 .message button { margin-top: 0.6rem; }
 .message ul { margin: 0; padding: 0; list-style: none; }
 .message li + li { margin-top: 0.25rem; }
+
+/* High contrast leaves a picked button's own colors alone, so these have to beat them all. */
+@media (forced-colors: active) {
+  button:is([aria-pressed="true"], [aria-current]) {
+    background: Highlight !important;
+    color: HighlightText !important;
+    box-shadow: none !important;
+  }
+}
