@@ -1,4 +1,7 @@
 import test_tabs { open_tab, role }
+import ../catalog
+import ../design { Design }
+import ../logic/rules { Rules }
 
 with test_tabs
 
@@ -11,5 +14,21 @@ test "the help gives three ways to start" {
     "Failing those, suppose a glass for a pane, follow what it forces, and rule it out if some pane is left with none.",
   ] {
     expect tab.has_text(role(:dialog), advice)
+  }
+}
+
+// Some words of the simplest advice that gets a player started on these rules.
+fn way_in(rules: Rules) -> Text {
+  patched: List<Size> = rules.clues.flat_map(clue => [clue.front, clue.back])
+  if Set.of(patched).size < patched.size { return "a pane with two patches" }
+  if rules.clues.any(clue => clue.blend.is_plain()) { "one glass twice" } else { "suppose a glass" }
+}
+
+test "the help has a way in for every window" {
+  set_time_limit(5m)
+  tab = open_tab("/")
+  tab.click("How to play")
+  for id in catalog.all() {
+    expect tab.has_text(role(:dialog), way_in(Design(id).puzzle.rules))
   }
 }
