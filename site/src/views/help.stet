@@ -29,7 +29,7 @@ pub view Help(on.close) {
       </li>
     </ol>
     <p>
-      "Every window has just one answer, and you never have to guess. A good start is a pane with two patches in it, since it must have a glass that's in both."
+      "Every window has just one answer, and you never have to guess. A good start is a pane with two patches in it, since it must have a glass that's in both. A patch of one glass twice settles both of its panes. Failing those, suppose a glass for a pane, follow what it forces, and rule it out if some pane is left with none."
     </p>
     <h3>"The ten blends"</h3>
     <ul class="chart">
