@@ -1,5 +1,6 @@
 import icons { Icon }
 import site
+import widgets/dialog
 import widgets/tooltips
 import ./game
 import ./keys
@@ -12,6 +13,9 @@ import ./views/tools
 import ./words
 
 const config = site.Config { base: "./" }
+
+// Start over clears nothing until the player has agreed.
+claim before game.clear_window() { dialog.confirm returned true }
 
 view Page() {
   var is_choosing = false
@@ -43,6 +47,7 @@ view Page() {
     <guide.PatchList/>
     if @is_choosing { <Gallery on.close={@is_choosing = false}/> }
     if @is_reading { <Help on.close={@is_reading = false}/> }
+    <dialog.ConfirmDialog/>
     <tooltips.Tooltips/>
   </main>
 }

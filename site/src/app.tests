@@ -70,6 +70,7 @@ test "erasing and starting over can be undone and redone" {
   color(tab, 1, "Erase")
   expect message(tab) == "2 of 15 panes colored."
   tab.click("Start over")
+  tab.click("Clear the window")
   expect tab.count(css(".label .roundel")) == 0
   tab.click("Undo")
   tab.click("Undo")

@@ -2,6 +2,7 @@
 import router
 import storage
 import extra/undo
+import widgets/dialog
 import ./catalog { WindowId }
 import ./design { Design }
 import ./logic/board { Board }
@@ -10,6 +11,7 @@ import ./logic/hint { Hint, Step, hint_for }
 import ./logic/rules { Move }
 import ./progress { Progress, Work }
 import ./sheets
+import ./words
 
 pub type Tool = glass(Glass) | eraser
 
@@ -66,12 +68,14 @@ pub fn work_on(window: WindowId) -> Work { @saved.value.work_on(window) }
 
 fn saved_board() -> Board { work_on(@id).replayed(@design.puzzle) }
 
-// Another tab has saved. If it changed this window, an Undo here would erase its work.
+// Another tab has saved. If it changed this window, an Undo here would erase its work, and so
+// would a yes to a question that was asked before.
 fn catch_up() {
   newest = saved_board()
   if newest == @board { return }
   @board = newest
   @history.clear()
+  start_over.stop()
   show_change()
 }
 
@@ -137,8 +141,27 @@ pub fn ask_for_hint() {
   }
 }
 
+pub action start_over() {
+  skip if running
+
+  asked_about = copy @board
+  is_agreed = await dialog.confirm(
+    "Start {words.window_title(@id)} over?",
+    detail: "This takes out all of its glass and your notes.",
+    accept: "Clear the window",
+    decline: "Keep my work",
+    is_destructive: true,
+  )
+
+  if not is_agreed { return }
+
+  // A tab that was frozen may not have heard of another's move yet.
+  @saved.read_again()
+  if @board == asked_about { clear_window() }
+}
+
 // This is one more change, so Undo takes it back.
-pub fn start_over() { change(it => it = Board(it.puzzle)) }
+pub fn clear_window() { change(it => it = Board(it.puzzle)) }
 
 fn change(make_change: fn(edit Board)) {
   @history.change(edit @board, it => make_change(edit it))

@@ -23,6 +23,7 @@ type Play =
   | undo
   | redo
   | start_over
+  | think_again
   | slide_apart
   | reload
   | change_tabs
@@ -146,6 +147,12 @@ fn press(tab: BrowserTab, button: Str) {
   if tab.is_enabled(button) { tab.click(button) }
 }
 
+fn answer_start_over(tab: BrowserTab, answer: Str) {
+  if tab.is_disabled("Start over") { return }
+  tab.click("Start over")
+  tab.click(answer)
+}
+
 fn take_step(tab: BrowserTab, play: Play, edit model: Model) {
   match play {
     :put(spot, glass) => {
@@ -173,9 +180,10 @@ fn take_step(tab: BrowserTab, play: Play, edit model: Model) {
       model.redo()
     }
     :start_over => {
-      press(tab, "Start over")
+      answer_start_over(tab, "Clear the window")
       model.change_to(List.filled(15, Cell {}))
     }
+    :think_again => answer_start_over(tab, "Keep my work")
     :slide_apart => tab.click("Apart")
     :reload => {
       tab.reload()
@@ -209,7 +217,7 @@ fn check_game(plays: [Play], is_nearly_done: Bool) {
 
 fn random_play(edit rng: Rng) -> Play {
   (spot, glass) = (Spot.all[rng.below(4)], Glass.all[rng.below(4)])
-  match rng.below(20) {
+  match rng.below(21) {
     0..=4 => :put(spot, glass)
     5..=7 => :note(spot, glass)
     8 | 9 => :rub_out(spot)
@@ -217,7 +225,8 @@ fn random_play(edit rng: Rng) -> Play {
     12..=14 => :undo
     15 | 16 => :redo
     17 => :start_over
-    18 => :reload
+    18 => :think_again
+    19 => :reload
     else => :change_tabs
   }
 }

@@ -15,4 +15,7 @@
   .pane { scroll-margin-block: 1rem; }
   .rail { padding: 0 0.3rem; font-size: 0.85rem; }
   .rail input { width: 25cqw; }
+
+  /* In the middle, its yes would be under the second half of a double tap on Start over. */
+  dialog.confirm { width: 16rem; margin-inline-start: 0.5rem; }
 }

@@ -96,6 +96,7 @@ test "a tap on each badge reaches that patch's two panes" {
 
     expect symbols_in(tab, front) == ["heart"] and symbols_in(tab, back) == ["heart"]
     tab.tap("Start over")
+    tab.tap("Clear the window")
   }
 }
 
@@ -383,5 +384,21 @@ test "on any screen, a finished window that's slid apart has badges large enough
   for screen in screens {
     resize(tab, screen)
     expect tab.bounding_boxes(css(".glazing .disc")).all(badge => badge.width >= 16.0)
+  }
+}
+
+test "on any screen, the question fits, and a double tap on Start over can't answer yes" {
+  set_time_limit(5m)
+  tab = phone()
+  tab.set_frame_rate(4)
+  solve(tab, 1)
+  for screen in screens {
+    resize(tab, screen)
+    tab.tap("Start over")
+    wait(1s)
+    expect is_on_screen(tab, css("dialog, dialog button"), screen)
+    asker = tab.bounding_box(css(".corrections [aria-haspopup]"))
+    expect not asker.overlaps(tab.bounding_box("Clear the window"))
+    tab.tap("Keep my work")
   }
 }

@@ -58,7 +58,12 @@ pub view Corrections() {
       <Icon name={icons.redo_2}/>
       <span class="word">"Redo"</span>
     </button>
-    <button class="ghost" disabled={game.board.is_untouched()} on.click={game.start_over()}>
+    <button
+      class="ghost"
+      aria-haspopup="dialog"
+      disabled={game.board.is_untouched()}
+      on.click={game.start_over()}
+    >
       <Icon name={icons.rotate_ccw}/>
       <span class="word">"Start over"</span>
     </button>
