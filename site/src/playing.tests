@@ -4,6 +4,9 @@
 // A orange (0 and 8), B cream (1 and 8), C green (3 and 9), D sky (5 and 13) and E violet (6 and
 // 14).
 import test_tabs { BrowserTab, css, role }
+import ./logic/hint { Step }
+import ./logic/rules { Rules }
+import ./words
 
 pub const first_solution: List<Text> = [
   "Ruby", "Pearl", "Cobalt", "Gold", "Ruby", "Cobalt", "Cobalt", "Pearl",
@@ -33,4 +36,24 @@ pub fn symbols_in(tab: BrowserTab, number: Int) -> List<Text> {
   names.filter(name => tab.count(css("[data-pane='{number}'] [data-symbol={name}]")) > 0)
 }
 
-pub fn message(tab: BrowserTab) -> Text { tab.texts(css(".message :is(p, li)")).join(" ") }
+// The message as a screen reader gets it.
+pub fn spoken(tab: BrowserTab) -> Text { tab.texts(css(".message :is(p, li)")).join(" ") }
+
+// The message as it's seen.
+pub fn message(tab: BrowserTab) -> Text {
+  var text = spoken(tab)
+  for unseen in tab.texts(css(".message .sr-only")) {
+    text = text.replace(" {unseen}", "").replace("{unseen} ", "")
+  }
+
+  // A hidden name is read back with a space after it, which isn't drawn.
+  text.replace(" .", ".")
+}
+
+// An explanation's sentences as they're seen, for a test that has no page.
+pub fn seen_objections(step: Step, rules: Rules) -> List<Text> {
+  words.objections(step, rules).map(sentence => sentence.map(phrase => match phrase {
+    :plain(text) => text
+    :pane(number) => words.tag(step, number)
+  }).join(""))
+}

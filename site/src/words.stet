@@ -46,32 +46,46 @@ pub fn contents(board: Board, pane: Size) -> Text {
 
 pub fn either(glasses: [Glass]) -> Text { glasses.map(glass => "{glass.name}").join(" or ") }
 
+// A piece of a sentence. A pane is seen as its number, and a screen reader also gets its name.
+pub type Phrase = plain(Text) | pane(Size)
+
 // A sentence for each reason in a hint. Glasses that fail for the same reason share one.
-pub fn objections(step: Step, rules: Rules) -> List<Text> {
-  var by_reason = Map<Text, List<Glass>>()
+pub fn objections(step: Step, rules: Rules) -> List<List<Phrase>> {
+  var by_reason = Map<List<Phrase>, List<Glass>>()
   for (glass, reason) in step.objections {
-    by_reason.get_or_insert(because(glass, reason, step, rules), []).push(glass)
+    by_reason.get_or_insert(because(glass, reason, rules), []).push(glass)
   }
 
-  by_reason.map((reason, glasses) => "Not {either(glasses)}: {reason}.")
+  by_reason.map(
+    (reason, glasses) => [Phrase.plain("Not {either(glasses)}: ")] + reason + [Phrase.plain(".")]
+  )
 }
 
-fn because(glass: Glass, reason: Reason, step: Step, rules: Rules) -> Text {
+fn because(glass: Glass, reason: Reason, rules: Rules) -> List<Phrase> {
   match reason {
-    :blocked(:neighbor(_)) => "it shares an edge with a {glass.name} pane"
-    :blocked(:clue(index)) if rules.clues[index].blend.has(glass) =>
-      "patch {patch_letter(index)} gets its {glass.name} from the other sheet"
-    :blocked(:clue(index)) => "patch {patch_letter(index)} is {recipe(rules.clues[index].blend)}"
-    :dead_end([], stuck) => "no glass would fit {tag(step, stuck)}"
+    :blocked(:neighbor(_)) => [:plain("it shares an edge with a {glass.name} pane")]
+    :blocked(:clue(index)) if rules.clues[index].blend.has(glass) => [
+      :plain("patch {patch_letter(index)} gets its {glass.name} from the other sheet"),
+    ]
+    :blocked(:clue(index)) => [
+      :plain("patch {patch_letter(index)} is {recipe(rules.clues[index].blend)}"),
+    ]
     :dead_end(forced, stuck) => {
-      moves = forced.map(move => "{tag(step, move.pane)} to be {move.glass.name}").join(", then ")
-      "that would force {moves}, and no glass would fit {tag(step, stuck)}"
+      var phrases = List<Phrase>()
+      for i, move in forced {
+        lead = if i == 0 { "that would force " } else { "then " }
+        phrases.extend([:plain(lead), :pane(move.pane), :plain(" to be {move.glass.name}, ")])
+      }
+
+      if not forced.is_empty() { phrases.push(:plain("and ")) }
+      phrases.extend([:plain("no glass would fit "), :pane(stuck)])
+      phrases
     }
   }
 }
 
 // A pane, by the number that the hint shows on it.
-fn tag(step: Step, pane: Size) -> Text {
+pub fn tag(step: Step, pane: Size) -> Text {
   index = step.panes_mentioned().find(pane) else panic("a dead end's panes are all mentioned")
   "#{index + 1}"
 }

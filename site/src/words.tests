@@ -1,4 +1,5 @@
 import ./logic/rules { Move }
+import ./playing { seen_objections }
 
 test "a dead end is told in order, and a pane keeps its number" {
   step = Step {
@@ -11,7 +12,7 @@ test "a dead end is told in order, and a pane keeps its number" {
   }
 
   expect step.panes_mentioned() == [7, 2, 5]
-  expect objections(step, Rules(8, [])) == [
+  expect seen_objections(step, Rules(8, [])) == [
     "Not ruby: it shares an edge with a ruby pane.",
     "Not gold: that would force #1 to be ruby, then #2 to be cobalt, and no glass would fit #3.",
     "Not cobalt: no glass would fit #2.",

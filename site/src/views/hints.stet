@@ -14,18 +14,38 @@ pub view HintButton() {
 }
 
 pub view Nudge(hint: Hint) {
-  live side = game.design.pattern.side_of(hint.pane()).name
-
-  match hint {
-    :mistake(_) => <p>"The outlined pane on the {@side} sheet has the wrong glass."</p>
-    :step(_) => <p>"The outlined pane on the {@side} sheet can be worked out now."</p>
-  }
+  <p>
+    "The outlined pane on the {game.design.pattern.side_of(hint.pane()).name} sheet"
+    <SpokenName pane={hint.pane()}/>
+    match hint {
+      :mistake(_) => " has the wrong glass."
+      :step(_) => " can be worked out now."
+    }
+  </p>
 }
 
 pub view Explanation(step: Step) {
+  <p class="sr-only">"About {words.pane_name(game.design.pattern, step.move.pane)}."</p>
   <ul>
-    for line in words.objections(step, game.board.puzzle.rules) { <li>{line}</li> }
+    for line, sentence in words.objections(step, game.board.puzzle.rules) key line {
+      <li>
+        for i, phrase in sentence key i {
+          match phrase {
+            :plain(text) => "{text}"
+            :pane(pane) => {
+              "{words.tag(step, pane)}"
+              <SpokenName pane={pane}/>
+            }
+          }
+        }
+      </li>
+    }
   </ul>
+}
+
+// A screen reader can't find an outline or a number on the drawing.
+view SpokenName(pane: Size) {
+  <span class="sr-only">" ({words.pane_name(game.design.pattern, pane)})"</span>
 }
 
 // One button serves every stage, so that it keeps the focus.

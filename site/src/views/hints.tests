@@ -1,10 +1,10 @@
 import json
-import test_tabs { css, open_tab }
+import test_tabs { BrowserTab, css, open_tab }
 import ../catalog { WindowId }
 import ../design { Design }
 import ../logic/board { Board }
 import ../logic/hint { hint_for }
-import ../playing { color, message, pane, solve, symbols_in }
+import ../playing { color, message, pane, solve, spoken, symbols_in }
 import ../progress { Progress, Work }
 import ./shapes { points_in, shape }
 
@@ -103,5 +103,62 @@ test "the numbers in a dead end's sentence are drawn on its panes, in the order 
   for i, tag in tags {
     spot = points_in(tab, css(".tag[data-pane='{panes[i]}']", text: tag), "transform")[0]
     expect shape(tab, pane(panes[i])).depth_of(spot) > 17.0
+  }
+}
+
+test "a hint names its panes for a screen reader, and the words that are seen don't" {
+  tab = open_tab("/?window=rose-12")
+  tab.click("Hint")
+  expect spoken(tab) == "The outlined pane on the back sheet (back pane 6) can be worked out now."
+  tab.click("Explain")
+
+  // A hidden name is a box of its own, so it's read back with a space on each side.
+  expect tab.texts(css("[role=status] :is(p, li)")) == [
+    "About back pane 6.",
+    "Not ruby or gold: patch C is cobalt + pearl.",
+    "Not pearl: that would force #1 (back pane 1) to be ruby, then #2 (back pane 4) to be gold, and no glass would fit #3 (back pane 8) .",
+  ]
+  expect message(tab)
+    == "Not ruby or gold: patch C is cobalt + pearl. Not pearl: that would force #1 to be ruby, then #2 to be gold, and no glass would fit #3."
+}
+
+test "a screen reader is told which pane has the wrong glass" {
+  tab = open_tab("/")
+  color(tab, 0, "Cobalt")
+  tab.click("Hint")
+  expect spoken(tab) == "The outlined pane on the front sheet (front pane 1) has the wrong glass."
+}
+
+// The pane that goes by the name that these words start with, such as "back pane 6".
+fn pane_called(said: [Str]) -> Text {
+  css(".pane[aria-label^='{words.capitalized(said[..3].join(" "))},']")
+}
+
+fn check_names(tab: BrowserTab) {
+  var text = spoken(tab)
+  for mark in ["(", ")", "."] { text = text.replace(mark, "") }
+  said = text.words().list()
+
+  // The first name is that of the pane that the hint is about.
+  end = said.find_where(word => word.to_int() is not none) else panic("no pane is named")
+  expect tab.attribute(css(".hinted"), "d") == tab.attribute(pane_called(said[end - 2..]), "d")
+  for i, word in said {
+    if not word.starts_with("#") { continue }
+    spot = points_in(tab, css(".{said[i + 1]} .tag", text: word), "transform")[0]
+    expect shape(tab, pane_called(said[i + 1..])).depth_of(spot) > 17.0
+  }
+}
+
+// Some of these windows' hints say the same number twice.
+test "every name in a hint is that of the pane that's outlined, or that has the number" {
+  set_time_limit(5m)
+  tab = open_tab("/?window={each("chapel-8", "lancet-11", "rose-8", "rose-10")}")
+  while tab.is_enabled("Hint") {
+    for _ in 0..2 {
+      tab.click("Hint")
+      check_names(tab)
+    }
+
+    tab.click("Hint")
   }
 }

@@ -6,9 +6,8 @@ import ../design { Design }
 import ../logic/board { Board }
 import ../logic/glass { Glass }
 import ../logic/hint { hint_for }
-import ../playing { color, first_solution, message, pane, solve, symbols_in }
+import ../playing { color, first_solution, message, pane, seen_objections, solve, symbols_in }
 import ../progress { Progress, Work }
-import ../words
 
 with test_tabs
 
@@ -143,7 +142,7 @@ fn is_in_sight(tab: BrowserTab, target: Str) -> Bool {
 fn wordiest_board(id: WindowId) -> Board {
   var board = Board(Design(id).puzzle), wordiest = copy board, most = 0
   while hint_for(board) is some(:step(step)) {
-    length = words.objections(step, board.puzzle.rules).join(" ").size
+    length = seen_objections(step, board.puzzle.rules).join(" ").size
     if length > most { (wordiest, most) = (board, length) }
     board.place(step.move)
   }
