@@ -52,8 +52,12 @@ pub fn message(tab: BrowserTab) -> Text {
 
 // An explanation's sentences as they're seen, for a test that has no page.
 pub fn seen_objections(step: Step, rules: Rules) -> List<Text> {
-  words.objections(step, rules).map(sentence => sentence.map(phrase => match phrase {
-    :plain(text) => text
-    :pane(number) => words.tag(step, number)
-  }).join(""))
+  words.objections(step, rules).map(
+    sentence => sentence
+      .map(phrase => match phrase {
+        :plain(text) => text
+        :pane(number) => words.tag(step, number)
+      })
+      .join("")
+  )
 }
