@@ -47,7 +47,7 @@ spec fn with_move(placed: [Glass?], move: Move) -> [Glass?] {
 }
 
 // The glasses that nothing blocks outright.
-fn options(rules: Rules, placed: [Glass?], pane: Size) -> List<Glass> {
+pub fn options(rules: Rules, placed: [Glass?], pane: Size) -> List<Glass> {
   require placed.size == rules.pane_count() and pane < placed.size
   claim every glass: Glass {
     result.has(glass) == fits(rules, placed, Move { pane, glass })
