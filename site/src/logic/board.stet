@@ -2,11 +2,15 @@
 import ./glass { Glass, mix }
 import ./puzzle { Puzzle }
 import ./rules { Clue, Coloring, Move }
+import ./solver
+import ./trial { Refusal, Trial }
 
 pub type Board {
   pub readonly puzzle: Puzzle,
   pub readonly placed: Coloring,
   pub readonly notes: List<List<Glass>>,
+  // While a trial is open, `placed` is the firm glass, and doesn't have the steps.
+  pub readonly trial: Trial? = none,
 }
   claim @placed.size == @puzzle.rules.pane_count() and @notes.size == @placed.size
   // Panes that share an edge never match, even partway through a game.
@@ -15,10 +19,14 @@ pub type Board {
   }
   // A pane's notes are in the glasses' own order, so boards with the same notes are equal.
   claim every notes in @notes { notes == Glass.all.filter(glass => notes.has(glass)) }
+  // A trial is of this window, has the firm glass that it opened with, and has a pane left to fill.
+  claim if @trial is some(open) {
+    open.rules == @puzzle.rules and open.firm == @placed and open.placed().has(none)
+  }
 
 pub fn Board.new(take puzzle: Puzzle) -> Board {
   claim result.puzzle == old puzzle and result.placed.all(glass => glass is none)
-  claim result.notes.all(notes => notes.is_empty())
+  claim result.notes.all(notes => notes.is_empty()) and result.trial is none
 
   Board { placed: puzzle.rules.blank(), notes: List.filled(puzzle.rules.pane_count(), []), puzzle }
 }
@@ -36,12 +44,12 @@ pub fn Board.clashes(self, move: Move) -> List<Size> {
 
 // Returns false, and changes nothing, if a neighbor has the same glass.
 pub fn Board.place(edit self, move: Move) -> ignorable Bool {
-  require move.pane < @placed.size
+  require move.pane < @placed.size and @trial is none
   spec neighbors = old @puzzle.rules.neighbors[move.pane]
   claim result == every other in neighbors { (old @placed)[other] != move.glass }
   claim if result { @placed[move.pane] == move.glass } else { identical(self, old self) }
   claim every pane in 0..@placed.size { pane == move.pane or @placed[pane] == (old @placed)[pane] }
-  claim @puzzle == old @puzzle and @notes == old @notes
+  claim @puzzle == old @puzzle and @notes == old @notes and @trial is none
 
   // The right glass is only ever refused because a wrong one is next to it.
   claim if not result and move.glass == @puzzle.solution[move.pane] {
@@ -55,7 +63,7 @@ pub fn Board.place(edit self, move: Move) -> ignorable Bool {
 
 // Takes the glass out of a pane, which uncovers its notes. If it has no glass, the notes go.
 pub fn Board.erase(edit self, pane: Size) {
-  require pane < @placed.size
+  require pane < @placed.size and @trial is none
   claim @placed[pane] is none and @puzzle == old @puzzle
   claim if (old @placed)[pane] is none { @notes[pane].is_empty() } else { @notes == old @notes }
   claim every other in 0..@placed.size {
@@ -68,8 +76,8 @@ pub fn Board.erase(edit self, pane: Size) {
 }
 
 pub fn Board.toggle_note(edit self, pane: Size, glass: Glass) {
-  require pane < @placed.size
-  claim @placed == old @placed and @puzzle == old @puzzle
+  require pane < @placed.size and @trial is none
+  claim @placed == old @placed and @puzzle == old @puzzle and @trial is none
   claim @notes[pane].has(glass) == not (old @notes)[pane].has(glass)
   claim every other: Glass {
     other == glass or @notes[pane].has(other) == (old @notes)[pane].has(other)
@@ -78,6 +86,142 @@ pub fn Board.toggle_note(edit self, pane: Size, glass: Glass) {
   claim every other in 0..@notes.size { other == pane or @notes[other] == (old @notes)[other] }
 
   @notes[pane] = Glass.all.filter(it => @notes[pane].has(it) != (it == glass))
+}
+
+// Whether it has the same puzzle, firm glass and notes, whatever has become of its trial.
+spec fn Board.has_the_work_of(self, other: Board) -> Bool {
+  @puzzle == other.puzzle and @placed == other.placed and @notes == other.notes
+}
+
+// A saved trial comes with its steps. Returns false, and changes nothing, if it can't be opened.
+pub fn Board.open_trial(edit self, steps: [Move] = []) -> ignorable Bool {
+  require @trial is none
+  claim @has_the_work_of(old self) and result == (@trial is not none)
+  claim if @trial is some(open) { open.steps == steps }
+  claim result
+    == (Trial.of(@puzzle.rules, @placed, steps) is some(open) and open.placed().has(none))
+
+  // It's only refused to a player who has finished, or has a cross or an empty pane that nothing
+  // fits.
+  claim if steps.is_empty() {
+    result
+      == (not @is_finished()
+        and every clue in @puzzle.rules.clues { @standing(clue) != :spoiled }
+        and trial.stuck_panes(@puzzle.rules, @placed).is_empty())
+  }
+
+  open = Trial.of(@puzzle.rules, @placed, steps) else return false
+  if not open.placed().has(none) { return false }
+  @trial = open
+  true
+}
+
+// Takes a new step, or changes an old one. A step that fills the window keeps the trial.
+pub fn Board.take_step(edit self, move: Move) {
+  require move.pane < @placed.size and @trial is not none
+  claim if old @trial is some(before) { fails == (before.refusal(move) is not none) }
+  claim if fails { identical(self, old self) }
+  claim if succeeds and old @trial is some(before) and @trial is some(after) {
+    after.steps == before.steps[..before.steps_before(move.pane)] + [move]
+  }
+
+  claim if @trial is not none { @has_the_work_of(old self) } else { @is_finished() }
+  claim @puzzle == old @puzzle and @notes == old @notes
+  claim every pane, glass in old @placed { glass is none or @placed[pane] == glass }
+
+  var open = @trial else panic("a trial is open")
+  open.put(move)
+  if open.placed().has(none) {
+    @trial = open
+  } else {
+    @placed = open.placed()
+    @trial = none
+  }
+}
+
+// Takes out the step in a pane, and those after it. Firm glass and notes are refused.
+pub fn Board.erase_step(edit self, pane: Size) {
+  require pane < @placed.size and @trial is not none
+  claim @has_the_work_of(old self) and @trial is not none
+  claim if fails { identical(self, old self) }
+  claim if old @trial is some(before) and @trial is some(after) {
+    after.steps == before.steps[..before.steps_before(pane)]
+  }
+
+  var open = @trial else panic("a trial is open")
+  if @placed[pane] is not none { fail Refusal.firm_glass }
+  if open.step_in(pane) is none and not @notes[pane].is_empty() { fail Refusal.notes }
+  open.erase(pane)
+  @trial = open
+}
+
+// The board as the player sees it, where a trial's steps count as glass.
+pub fn Board.as_shown(self) -> Board {
+  claim result.puzzle == @puzzle and result.notes == @notes and result.trial is none
+  claim result.placed == if @trial is some(open) { open.placed() } else { @placed }
+
+  open = @trial else return self
+  Board { ..self, placed: open.placed(), trial: none }
+}
+
+// Makes the steps firm, unless they're at a dead end.
+pub fn Board.keep_trial(edit self) {
+  claim self
+    == if old @trial is some(open) and open.is_at_dead_end() { old self } else { old @as_shown() }
+
+  open = @trial else return
+  if open.is_at_dead_end() { return }
+  @placed = open.placed()
+  @trial = none
+}
+
+pub fn Board.drop_trial(edit self) {
+  claim @has_the_work_of(old self) and @trial is none
+
+  @trial = none
+}
+
+// Drops a trial that has disproved its first step, and takes that glass out of the pane's notes.
+pub fn Board.rule_out(edit self) {
+  spec disproved = old @trial?.disproved()
+  claim @puzzle == old @puzzle and @placed == old @placed
+  claim if disproved is none { identical(self, old self) } else { @trial is none }
+  claim if disproved is some(move) {
+    every pane, notes in old @notes {
+      if pane != move.pane {
+        @notes[pane] == notes
+      } else {
+        every glass: Glass {
+          was_possible = if notes.is_empty() {
+            rules.fits(@puzzle.rules, @placed, Move { pane, glass })
+          } else {
+            notes.has(glass)
+          }
+
+          @notes[pane].has(glass) == (was_possible and glass != move.glass)
+        }
+      }
+    }
+  }
+
+  // If the firm glass is right, a pane whose notes allowed its right glass still has notes that do.
+  claim if every pane in 0..@placed.size { not @is_wrong(pane) } {
+    every pane, right in @puzzle.solution {
+      @notes[pane] == (old @notes)[pane]
+        or @notes[pane].has(right)
+          == ((old @notes)[pane].is_empty() or (old @notes)[pane].has(right))
+    }
+  }
+
+  move = @trial?.disproved() else return
+  possible = if @notes[move.pane].is_empty() {
+    solver.options(@puzzle.rules, @placed, move.pane)
+  } else {
+    @notes[move.pane]
+  }
+
+  @notes[move.pane] = Glass.all.filter(glass => possible.has(glass) and glass != move.glass)
+  @trial = none
 }
 
 // A pane is wrong just when it has a glass that no solution has there.

@@ -48,3 +48,49 @@ test "a board is finished by its last right glass, and not by being full" {
   board.place(Move { pane: 5, glass: :pearl })
   expect board.is_finished()
 }
+
+test "a dropped trial leaves the firm glass and the notes as they were" {
+  var board = small_board()
+  board.place(Move { pane: 0, glass: :ruby })
+  board.toggle_note(1, :pearl)
+  before = copy board
+  expect board.open_trial()
+  expect board.erase_step(0) fails Refusal.firm_glass
+  expect board.erase_step(1) fails Refusal.notes
+  board.take_step(Move { pane: 1, glass: :gold })
+  expect board.as_shown().placed[..2] == [:ruby, :gold] and board.placed == before.placed
+  board.drop_trial()
+  expect board == before
+}
+
+test "a trial is kept by its last step, or when asked, but not at a dead end" {
+  var board = small_board()
+  board.open_trial()
+  board.take_step(Move { pane: 4, glass: :cobalt })
+  board.keep_trial()
+  expect board.colored_count() == 0
+  board.take_step(Move { pane: 4, glass: :gold })
+  board.keep_trial()
+  expect board.colored_count() == 1 and board.open_trial()
+  for pane, glass in small_solution {
+    if pane != 4 { board.take_step(Move { pane, glass }) }
+  }
+
+  expect board.trial is none and board.is_finished() and not board.open_trial()
+}
+
+test "ruling out narrows a pane's notes, or notes the other glasses that fit" {
+  cases: List<(List<Glass>, List<Glass>)> = [
+    ([], [:gold]),
+    ([:ruby, :cobalt], [:ruby]),
+    ([:cobalt], []),
+    ([:pearl], [:pearl]),
+  ]
+
+  (before, after) = each(cases)
+  var board = small_board()
+  for glass in before { board.toggle_note(4, glass) }
+  board.open_trial([Move { pane: 4, glass: :cobalt }])
+  board.rule_out()
+  expect board.notes == [[], [], [], [], after, []] and board.trial is none
+}
