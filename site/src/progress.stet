@@ -5,12 +5,15 @@ import ./logic/board { Board }
 import ./logic/glass { Glass }
 import ./logic/puzzle { Puzzle }
 import ./logic/rules { Move }
+import ./logic/trial { Trial }
 
 // What's been done to one window. The puzzle isn't kept, since it's made again from its name.
 pub data Work {
   placed: List<Glass?> = [],
   notes: List<List<Glass>> = [],
   is_finished: Bool = false,
+  // The steps of the trial that's open, in order. They aren't in `placed`.
+  trial: List<Move>? = none,
 }
 
 // Both fields name windows by their slugs.
@@ -29,9 +32,14 @@ pub fn Progress.unfinished_after(self, id: WindowId) -> WindowId? {
 }
 
 pub fn Work.of(board: Board) -> Work {
-  claim result.is_finished == board.is_finished()
+  claim result.is_finished == board.is_finished() and result.placed == board.placed
 
-  Work { placed: board.placed, notes: board.notes, is_finished: board.is_finished() }
+  Work {
+    placed: board.placed,
+    notes: board.notes,
+    is_finished: board.is_finished(),
+    trial: board.trial?.steps,
+  }
 }
 
 spec fn Work.has_note(self, pane: Int, glass: Glass) -> Bool {
@@ -53,6 +61,13 @@ pub fn Work.replayed(self, puzzle: Puzzle) -> Board {
     every glass: Glass { notes.has(glass) == @has_note(pane, glass) }
   }
 
+  // A trial comes back whole, or not at all if it couldn't have been played.
+  claim if result.trial is some(open) { @trial == open.steps }
+  claim if @trial is some(steps) {
+    (result.trial is not none)
+      == (Trial.of(puzzle.rules, result.placed, steps) is some(open) and open.placed().has(none))
+  }
+
   var board = Board(puzzle)
   for pane in 0..puzzle.rules.pane_count() {
     invariant every other, notes in board.notes {
@@ -68,6 +83,7 @@ pub fn Work.replayed(self, puzzle: Puzzle) -> Board {
     }
   }
 
+  if @trial is some(steps) { board.open_trial(steps) }
   board
 }
 

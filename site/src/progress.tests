@@ -1,4 +1,6 @@
+import json
 import test_tabs { css, open_tab }
+import ./design { Design }
 import ./playing { color, message, pane, solve, symbols_in }
 
 with test_tabs
@@ -77,4 +79,38 @@ test "the game goes on when nothing can be saved" {
   tab.set_storage_full(true)
   solve(tab, 3)
   expect message(tab) == "3 of 15 panes colored."
+}
+
+fn first_board(work: Str) -> Board {
+  saved = json.try_decode<Progress>(`{"windows":{"chapel-1":` + work + "}}") else panic("it's JSON")
+  saved.work_on(catalog.first).replayed(Design(catalog.first).puzzle)
+}
+
+test "a save from before there were trials opens with none" {
+  board = first_board(`{"placed":["ruby"],"notes":[[],["cobalt"]],"is_finished":false}`)
+  expect board.placed[0] == :ruby and board.notes[1] == [:cobalt] and board.trial is none
+}
+
+test "a trial is saved with its steps in order, even if it has none" {
+  var board = first_board(`{"placed":["ruby"]}`)
+  steps = [Move { pane: 8, glass: :gold }, Move { pane: 1, glass: :pearl }]
+  expect board.open_trial(steps[..each(0..=2)])
+  var progress = Progress {}
+  progress.windows["chapel-1"] = Work.of(board)
+  read_back = json.decode<Progress>(json.encode(progress))
+  expect read_back.work_on(catalog.first).replayed(board.puzzle) == board
+}
+
+test "a saved trial that couldn't have been played is dropped, and the firm glass stays" {
+  steps = each(
+    `{"pane":99,"glass":"gold"}`,
+    `{"pane":0,"glass":"gold"}`,
+    `{"pane":2,"glass":"ruby"}`,
+    `{"pane":1,"glass":"cobalt"}`,
+    `{"pane":8,"glass":"gold"},{"pane":8,"glass":"gold"}`,
+    `{"pane":1,"glass":"gold"},{"pane":4,"glass":"ruby"}`,
+  )
+
+  expect first_board(`{"placed":["ruby"],"trial":[` + steps + "]}")
+    == first_board(`{"placed":["ruby"]}`)
 }
