@@ -10,6 +10,7 @@ import ./views/help { Help }
 import ./views/hints { HintButton }
 import ./views/stage { Stage }
 import ./views/tools
+import ./views/trials { TrialButton }
 import ./words
 
 const config = site.Config { base: "./" }
@@ -39,6 +40,7 @@ view Page() {
       <div class="buttons">
         <tools.SheetChoice/>
         <tools.NotesSwitch/>
+        <TrialButton/>
         <HintButton/>
         <tools.Corrections/>
       </div>

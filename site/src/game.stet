@@ -9,6 +9,7 @@ import ./logic/board { Board }
 import ./logic/glass { Glass }
 import ./logic/hint { Hint, Step, hint_for }
 import ./logic/rules { Move }
+import ./logic/trial { Refusal }
 import ./progress { Progress, Work }
 import ./sheets
 import ./words
@@ -16,7 +17,14 @@ import ./words
 pub type Tool = glass(Glass) | eraser
 
 // What the page has to say about the last thing that the player did.
-pub type Remark = refused(Move) | no_room_for_notes | nudge(Hint) | explanation(Step)
+pub type Remark =
+  | refused(Move)
+  | no_room_for_notes
+  | nudge(Hint)
+  | explanation(Step)
+  | too_crossed_for_a_trial(patches: List<Size>)
+  | too_stuck_for_a_trial(panes: List<Size>)
+  | refused_in_trial(Refusal)
 
 live saved = storage.slot("two-layers-of-glass", Progress {}, on.outside_change: catch_up())
 
@@ -36,6 +44,8 @@ tested claim @board.puzzle == @design.puzzle
 tested claim if @remark is some(:nudge(hint)) { hint_for(@board) == hint }
 tested claim if @remark is some(:explanation(step)) { hint_for(@board) == some(:step(step)) }
 
+pub live shown = @board.as_shown()
+pub live is_in_trial = @board.trial is not none
 pub live is_finished = @board.is_finished()
 pub live next_window = @saved.value.unfinished_after(@id)
 pub live can_undo = @history.can_undo()
@@ -45,6 +55,21 @@ pub live hinted_pane: Size? = match @remark {
   some(:nudge(hint)) => hint.pane()
   some(:explanation(step)) => step.move.pane
   else => none
+}
+
+// The empty panes that are outlined, because nothing fits them.
+pub live stuck_panes: List<Size> = match (@board.trial, @remark) {
+  (some(open), _) => open.stuck_panes()
+  (_, some(:too_stuck_for_a_trial(panes))) => panes
+  else => []
+}
+
+// A trial also comes by Undo, by a reload and from another tab.
+task make_room_for_trial {
+  run while @is_in_trial
+  restart on @id
+
+  sheets.part_without_notes()
 }
 
 // The window in the address, or else the one that was played last.
@@ -97,16 +122,25 @@ pub fn touch(pane: Size) {
   if @is_finished { return }
   match @tool {
     :glass(glass) if sheets.is_noting => note(pane, glass)
-    :glass(glass) if @board.placed[pane] != glass => place(Move { pane, glass })
+    :glass(glass) if @shown.placed[pane] != glass => place(Move { pane, glass })
     else => erase(pane)
   }
 }
 
 pub fn erase(pane: Size) {
-  if not @is_finished { change(it => it.erase(pane)) }
+  if @is_in_trial {
+    change_trial(it => it.erase_step(pane))
+  } else if not @is_finished {
+    change(it => it.erase(pane))
+  }
 }
 
 fn place(move: Move) {
+  if @is_in_trial {
+    change_trial(it => it.take_step(move))
+    return
+  }
+
   change(it => it.place(move))
   if @board.placed[move.pane] != move.glass { say(:refused(move)) }
 }
@@ -124,8 +158,32 @@ fn say(remark: Remark) {
   @remarks_made += 1
 }
 
+pub fn open_trial() {
+  if @is_finished or @is_in_trial { return }
+  (rules, placed) = (@board.puzzle.rules, @board.placed)
+  patches: List<Size> = List.filled_by(rules.clues.size, index => index)
+  crossed = patches.filter(index => @board.standing(rules.clues[index]) == :spoiled)
+  stuck = trial.stuck_panes(rules, placed)
+  if not crossed.is_empty() {
+    say(:too_crossed_for_a_trial(crossed))
+  } else if not stuck.is_empty() {
+    say(:too_stuck_for_a_trial(stuck))
+  } else {
+    change_trial(it => it.open_trial())
+  }
+}
+
+pub fn keep_trial() { change_trial(it => it.keep_trial()) }
+
+pub fn drop_trial() { change_trial(it => it.drop_trial()) }
+
+fn change_trial(make_change: fn(edit Board) fails Refusal) {
+  change(it => make_change(edit it)) catch refusal { say(:refused_in_trial(refusal)) }
+}
+
 // Each time that it's asked, the hint goes one stage further.
 pub fn ask_for_hint() {
+  if @is_in_trial { return }
   match copy @remark {
     some(:nudge(:mistake(pane))) => erase(pane)
     some(:nudge(:step(step))) => {
@@ -163,7 +221,7 @@ pub action start_over() {
 // This is one more change, so Undo takes it back.
 pub fn clear_window() { change(it => it = Board(it.puzzle)) }
 
-fn change(make_change: fn(edit Board)) {
+fn change<E>(make_change: fn(edit Board) fails E) fails E {
   @history.change(edit @board, it => make_change(edit it))
   after_change()
 }

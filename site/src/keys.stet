@@ -5,7 +5,7 @@ import ./geometry/pattern { Side }
 import ./geometry/travel { Arrow }
 import ./sheets
 
-pub type Action = pick(Tool) | other_sheet | slide | notes | hint | undo | redo
+pub type Action = pick(Tool) | other_sheet | slide | notes | trial | hint | undo | redo
 
 pub const commands: List<Command<Action>> = [
   Command { id: :pick(:glass(:ruby)), label: "Pick ruby", keys: "1" },
@@ -16,6 +16,7 @@ pub const commands: List<Command<Action>> = [
   Command { id: :other_sheet, label: "Go to the other sheet", keys: "f" },
   Command { id: :slide, label: "Slide apart or together", keys: "s" },
   Command { id: :notes, label: "Notes on or off", keys: "n" },
+  Command { id: :trial, label: "Open a trial", keys: "t" },
   Command { id: :hint, label: "Hint", keys: "h" },
   Command { id: :undo, label: "Undo", keys: "mod+z" },
   Command { id: :redo, label: "Redo", keys: "mod+shift+z" },
@@ -33,7 +34,8 @@ pub fn press(event: KeyEvent) {
     :pick(tool) => game.pick(tool)
     :other_sheet => go_to_other_sheet()
     :slide => sheets.slide(not sheets.is_apart)
-    :notes => sheets.toggle_noting()
+    :notes => if not game.is_in_trial { sheets.toggle_noting() }
+    :trial => game.open_trial()
     :hint => {
       game.ask_for_hint()
       if game.hinted_pane is some(pane) { focus(pane) }

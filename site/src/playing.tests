@@ -61,3 +61,22 @@ pub fn seen_objections(step: Step, rules: Rules) -> List<Text> {
       .join("")
   )
 }
+
+// Every pane's number in a trial, as it's drawn, in the order of the panes.
+pub fn step_numbers(tab: BrowserTab) -> List<Text> { tab.texts(css(".step")) }
+
+// What a screen reader hears of the panes that aren't empty.
+pub fn held(tab: BrowserTab) -> List<Text> {
+  List.filled_by(tab.count(css(".pane")), number => tab.name_of(pane(number)))
+    .filter(name => not name.ends_with(", empty"))
+}
+
+pub fn is_in_trial(tab: BrowserTab) -> Bool { tab.is_visible("Drop it") }
+
+pub fn are_apart(tab: BrowserTab) -> Bool { tab.count(css(".stage.apart")) == 1 }
+
+pub fn note(tab: BrowserTab, number: Int, glasses: [Str]) {
+  tab.click("Notes")
+  for glass in glasses { color(tab, number, glass) }
+  tab.click("Notes")
+}

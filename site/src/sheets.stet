@@ -38,6 +38,11 @@ pub fn toggle_noting() {
   if @is_noting { slide(true) }
 }
 
+pub fn part_without_notes() {
+  slide(true)
+  @is_noting = false
+}
+
 pub fn point_at(pane: Size) { @pointed_at = pane }
 
 pub fn leave(pane: Size) {

@@ -1,9 +1,7 @@
-import test_tabs { BrowserTab, css, open_tab, wait }
-import ./playing { color, message, pane, symbols_in }
+import test_tabs { css, open_tab, wait }
+import ./playing { are_apart, color, message, pane, symbols_in }
 
 with test_tabs
-
-fn are_apart(tab: BrowserTab) -> Bool { tab.count(css(".stage.apart")) == 1 }
 
 test "the sheets slide clear of each other, and back" {
   tab = open_tab("/")

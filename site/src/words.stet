@@ -4,8 +4,9 @@ import ./geometry/pattern { Pattern }
 import ./logic/board { Board }
 import ./logic/glass { Blend, Glass }
 import ./logic/hint { Step }
-import ./logic/rules { Rules }
+import ./logic/rules { Obstacle, Rules }
 import ./logic/solver { Reason }
+import ./logic/trial { Refusal }
 
 pub fn capitalized(text: Str) -> Text { text[..1].upper_ascii() + text[1..] }
 
@@ -40,6 +41,11 @@ pub fn surroundings(pattern: Pattern, rules: Rules, pane: Size) -> Text {
 
 pub fn contents(board: Board, pane: Size) -> Text {
   if board.placed[pane] is some(glass) { return glass.name }
+  if board.trial is some(open) and open.step_in(pane) is some(index) {
+    kind = if open.is_guess(index) { ", a guess" } else if index > 0 { ", forced" } else { "" }
+    return "{open.steps[index].glass.name}, step {index + 1}{kind}"
+  }
+
   notes = board.notes[pane]
   if notes.is_empty() { "empty" } else { "maybe {either(notes)}" }
 }
@@ -63,13 +69,7 @@ pub fn objections(step: Step, rules: Rules) -> List<List<Phrase>> {
 
 fn because(glass: Glass, reason: Reason, rules: Rules) -> List<Phrase> {
   match reason {
-    :blocked(:neighbor(_)) => [:plain("it shares an edge with a {glass.name} pane")]
-    :blocked(:clue(index)) if rules.clues[index].blend.has(glass) => [
-      :plain("patch {patch_letter(index)} gets its {glass.name} from the other sheet"),
-    ]
-    :blocked(:clue(index)) => [
-      :plain("patch {patch_letter(index)} is {recipe(rules.clues[index].blend)}"),
-    ]
+    :blocked(obstacle) => [:plain(objection(glass, obstacle, rules))]
     :dead_end(forced, stuck) => {
       var phrases = List<Phrase>()
       for i, move in forced {
@@ -80,6 +80,27 @@ fn because(glass: Glass, reason: Reason, rules: Rules) -> List<Phrase> {
       if not forced.is_empty() { phrases.push(:plain("and ")) }
       phrases.extend([:plain("no glass would fit "), :pane(stuck)])
       phrases
+    }
+  }
+}
+
+fn objection(glass: Glass, obstacle: Obstacle, rules: Rules) -> Text {
+  match obstacle {
+    :neighbor(_) => "it shares an edge with a {glass.name} pane"
+    :clue(index) if rules.clues[index].blend.has(glass) =>
+      "patch {patch_letter(index)} gets its {glass.name} from the other sheet"
+    :clue(index) => "patch {patch_letter(index)} is {recipe(rules.clues[index].blend)}"
+  }
+}
+
+pub fn refusal(refused: Refusal, rules: Rules) -> Text {
+  match refused {
+    :firm_glass => "That glass is firm, so it can't be changed during a trial."
+    :notes => "Your notes can't be changed during a trial."
+    :dead_end => "Erase, change or undo a step before you take another."
+    :blocked(move, obstacle) => {
+      why = objection(move.glass, obstacle, rules)
+      "{capitalized(move.glass.name)} doesn't fit that pane: {why}."
     }
   }
 }

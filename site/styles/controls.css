@@ -53,6 +53,7 @@
 
 .finale b { display: block; font: 1.25rem var(--font-heading); color: var(--candle); }
 .message button { margin-top: 0.6rem; }
+.endings { display: flex; flex-wrap: wrap; column-gap: 0.4rem; }
 .message ul { margin: 0; padding: 0; list-style: none; }
 .message li + li { margin-top: 0.25rem; }
 

@@ -83,3 +83,9 @@
 .tag rect { fill: var(--candle); stroke: var(--lead); stroke-width: 2; }
 .tag text { fill: var(--lead); font: 700 22px var(--font-sans); text-anchor: middle; }
 @keyframes beckon { to { fill: #ffe2a377; } }
+
+/* Trials */
+.step rect { stroke: var(--lead); stroke-width: 2; }
+.step text { font: 700 19px var(--font-sans); letter-spacing: -0.5px; text-anchor: middle; }
+.step:is(.ruby, .cobalt) :is(text, .mark) { fill: #fff; }
+.step:is(.gold, .pearl) :is(text, .mark) { fill: #2b2430; }

@@ -4,6 +4,7 @@ import ../sheets
 import ../words
 import ./hints { Explanation, GoOn, Nudge }
 import ./symbols { Badge }
+import ./trials
 
 pub view Message() {
   <div id="message" class="message" role="status">
@@ -16,10 +17,15 @@ pub view Message() {
       </p>
       some(:nudge(hint)) => <Nudge hint={hint}/>
       some(:explanation(step)) => <Explanation step={step}/>
+      some(:too_crossed_for_a_trial(patches)) => <trials.TooCrossed patches={patches}/>
+      some(:too_stuck_for_a_trial(panes)) => <trials.TooStuck panes={panes}/>
+      some(:refused_in_trial(refusal)) => <p class="refusal">{words.refusal(refusal, game.board.puzzle.rules)}</p>
+      none if game.board.trial is some(open) => <trials.LastStep trial={open}/>
       none if game.is_finished => <Finale/>
       none => <p>{advice()}</p>
     }
     <GoOn/>
+    if game.board.trial is some(open) { <trials.Endings trial={open}/> }
   </div>
 }
 
@@ -53,7 +59,7 @@ pub view PatchList() {
     <h2>"Patches"</h2>
     <ul>
       for index, clue in game.board.puzzle.rules.clues key index {
-        standing = game.board.standing(clue)
+        standing = game.shown.standing(clue)
         <li class="clue {standing.name}">
           <svg viewBox="-26 -26 52 52" aria-hidden="true">
             <Badge blend={clue.blend} letter={words.patch_letter(index)} standing={standing}/>

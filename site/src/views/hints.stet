@@ -7,7 +7,7 @@ import ../words
 import ./svg
 
 pub view HintButton() {
-  <button disabled={game.is_finished} on.click={game.ask_for_hint()}>
+  <button disabled={game.is_finished or game.is_in_trial} on.click={game.ask_for_hint()}>
     <Icon name={icons.lightbulb}/>
     "Hint"
   </button>
@@ -44,7 +44,7 @@ pub view Explanation(step: Step) {
 }
 
 // A screen reader can't find an outline or a number on the drawing.
-view SpokenName(pane: Size) {
+pub view SpokenName(pane: Size) {
   <span class="sr-only">" ({words.pane_name(game.design.pattern, pane)})"</span>
 }
 

@@ -8,7 +8,7 @@ pub view Light() {
   <svg class="layer blends" viewBox={svg.window_box} aria-hidden="true">
     <path class="unglazed" d={svg.path(game.id.frame.outline())}/>
     for i, piece in game.design.overlaps key i {
-      <Piece piece={piece} placed={game.board.placed}/>
+      <Piece piece={piece} placed={game.shown.placed}/>
     }
     for i, clue in game.board.puzzle.rules.clues key i {
       <path class="patch" d={svg.path(game.design.patches[i].outline)} fill={clue.blend.color}/>

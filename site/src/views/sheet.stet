@@ -3,11 +3,13 @@ import ../game
 import ../geometry/pattern { Side }
 import ../keys
 import ../logic/glass { Glass }
+import ../logic/rules { Move }
 import ../sheets
 import ../words
 import ./hints { HintMarks }
 import ./svg
 import ./symbols { Badge, Mark, Roundel, note_spot }
+import ./trials { StepTile }
 
 // The rim is wider than the lead, so it's set outward, where it covers no more of the glass.
 const rim_offset = 2.5
@@ -50,7 +52,7 @@ view OwnGlass(side: Side) {
       <path
         class="stain"
         d={outline_of(pane)}
-        fill={game.board.placed[pane]?.color else "var(--unglazed)"}
+        fill={game.shown.placed[pane]?.color else "var(--unglazed)"}
       />
       <path d={outline_of(pane)} fill="url(#sheen)"/>
     }
@@ -92,6 +94,8 @@ view Label(pane: Size) {
   <g class="label" data-pane={pane} transform={svg.moved_to(game.design.labels[pane])}>
     if game.board.placed[pane] is some(glass) {
       <Roundel glass={glass}/>
+    } else if game.board.trial is some(open) and open.step_in(pane) is some(index) {
+      <StepTile trial={open} index={index}/>
     } else if sheets.is_apart {
       for glass in game.board.notes[pane] { <Note glass={glass}/> }
     }
@@ -106,7 +110,7 @@ view Note(glass: Glass) {
 
 view ClueSign(index: Size) {
   live clue = game.board.puzzle.rules.clues[index]
-  live standing = game.board.standing(@clue)
+  live standing = game.shown.standing(@clue)
 
   <g class="clue {@standing.name}" transform={svg.moved_to(game.design.patches[index].room.center)}>
     <Badge blend={@clue.blend} letter={words.patch_letter(index)} standing={@standing}/>
@@ -115,10 +119,14 @@ view ClueSign(index: Size) {
 
 // Lights up each edge that a glass was just refused for.
 view Refusal(side: Side) {
-  :refused(move) = (game.remark else return) else return
+  (move, clashes): (Move, List<Size>) = match game.remark {
+    some(:refused(move)) => (move, game.board.clashes(move))
+    some(:refused_in_trial(:blocked(move, :neighbor(other)))) => (move, [other])
+    else => return
+  }
 
   if game.design.pattern.side_of(move.pane) != side { return }
-  for other in game.board.clashes(move) {
+  for other in clashes {
     line = game.design.pattern.lead_between(move.pane, other) else continue
     <polyline class="clash" points={svg.points(line)}/>
   }

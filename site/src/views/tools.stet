@@ -42,7 +42,7 @@ pub view SheetChoice() {
 }
 
 pub view NotesSwitch() {
-  <button class="notes" aria-pressed={sheets.is_noting} on.click={sheets.toggle_noting()}>
+  <button class="notes" disabled={game.is_in_trial} aria-pressed={sheets.is_noting} on.click={sheets.toggle_noting()}>
     <Icon name={icons.pencil}/>
     "Notes"
   </button>
@@ -61,7 +61,7 @@ pub view Corrections() {
     <button
       class="ghost"
       aria-haspopup="dialog"
-      disabled={game.board.is_untouched()}
+      disabled={game.board.is_untouched() or game.is_in_trial}
       on.click={game.start_over()}
     >
       <Icon name={icons.rotate_ccw}/>

@@ -1,0 +1,82 @@
+// A trial's button, what the page says about it, and its marks on the panes.
+import icons { Icon }
+import ../game
+import ../logic/trial { Trial }
+import ../words
+import ./hints { SpokenName }
+import ./symbols { Mark }
+
+pub view TrialButton() {
+  <button disabled={game.is_finished or game.is_in_trial} on.click={game.open_trial()}>
+    <Icon name={icons.flask_conical}/>
+    "Trial"
+  </button>
+}
+
+pub view TooCrossed(patches: [Size]) {
+  live letters = patches.map(index => words.patch_letter(index)).join(", ")
+
+  <p class="refusal">
+    "No trial can open while "
+    if patches.size == 1 {
+      "patch {@letters} is crossed."
+    } else {
+      "patches {@letters} are crossed."
+    }
+  </p>
+}
+
+pub view TooStuck(panes: [Size]) {
+  <p class="refusal">"No trial can open while " <NothingFits panes={panes}/></p>
+}
+
+view NothingFits(panes: [Size]) {
+  live names = panes.map(pane => words.pane_name(game.design.pattern, pane)).join(", ")
+
+  if panes.size == 1 {
+    "nothing fits the outlined pane"
+  } else {
+    "nothing fits the {panes.size} outlined panes"
+  }
+  <span class="sr-only">" ({@names})"</span>
+  "."
+}
+
+pub view LastStep(trial: Trial) {
+  <p>
+    if trial.steps.last() is some(step) {
+      number = trial.steps.size
+      "Step {number}"
+      <SpokenName pane={step.pane}/>
+      if number == 1 {
+        " supposes {step.glass.name}."
+      } else if trial.is_guess(number - 1) {
+        " is a guess: another glass fitted too."
+      } else {
+        " is forced: only {step.glass.name} fitted."
+      }
+    } else {
+      "A trial is open. Suppose a glass for an empty pane, and follow what it forces."
+    }
+  </p>
+}
+
+pub view Endings(trial: Trial) {
+  <div class="endings">
+    <button class="small" disabled={trial.is_at_dead_end()} on.click={game.keep_trial()}>
+      "Keep it"
+    </button>
+    <button class="small" on.click={game.drop_trial()}>"Drop it"</button>
+  </div>
+}
+
+// A step is a square with a number, where firm glass is a disc.
+pub view StepTile(trial: Trial, index: Size) {
+  step = trial.steps.get(index) else return
+
+  <g class="step {step.glass.name}">
+    <rect x="-19" y="-20" width="38" height="40" rx="6" fill={step.glass.color}/>
+    <text y="-2.5">"{index + 1}{if trial.is_guess(index) { "?" } else { "" }}"</text>
+    <Mark glass={step.glass} y={9.0} scale={0.9}/>
+  </g>
+}

@@ -1,0 +1,121 @@
+import test_tabs { BrowserTab, css, open_tab, wait }
+import ../playing {
+  are_apart, color, held, is_in_trial, message, note, pane, solve, spoken, step_numbers, symbols_in,
+}
+
+with test_tabs
+
+fn in_trial(address: Str = "/") -> BrowserTab {
+  tab = open_tab(address)
+  tab.click("Trial")
+  tab
+}
+
+test "a trial turns Notes off and parts the sheets, which can still be slid" {
+  tab = open_tab("/")
+  if each(false, true) { tab.click("Notes") }
+  tab.press("t")
+  expect message(tab).starts_with("A trial is open.") and are_apart(tab)
+  expect tab.attribute("Notes", "aria-pressed") == "false"
+  tab.click("Together")
+  color(tab, 8, "Gold")
+  expect not are_apart(tab) and held(tab) == ["Back pane 1, gold, step 1"]
+}
+
+test "a trial leaves firm glass and notes alone, and is dropped or kept" {
+  tab = open_tab("/")
+  color(tab, 0, "Ruby")
+  note(tab, 1, ["Cobalt"])
+  tab.click("Trial")
+  work: List<Text> = ["Front pane 1, ruby", "Front pane 2, maybe cobalt"]
+  firm = "That glass is firm, so it can't be changed during a trial."
+  for (number, tool, why) in [
+    (0, "Erase", firm),
+    (0, "Ruby", firm),
+    (0, "Gold", firm),
+    (1, "Erase", "Your notes can't be changed during a trial."),
+    (2, "Ruby", "Ruby doesn't fit that pane: it shares an edge with a ruby pane."),
+    (1, "Cobalt", "Cobalt doesn't fit that pane: patch B is gold + pearl."),
+  ] {
+    color(tab, number, tool)
+    expect message(tab) == why and held(tab) == work
+    expect tab.count(css(".clash")) == if number == 2 { 1 } else { 0 }
+  }
+
+  before = tab.screen()
+  for key in ["h", "n", "t"] {
+    tab.press(key)
+    expect tab.screen() == before
+  }
+
+  for button in ["Trial", "Notes", "Hint", "Start over"] { expect tab.is_disabled(button) }
+  color(tab, 8, "Gold")
+  color(tab, 1, "Pearl")
+  expect tab.texts(css(".patches .made b")) == ["A: Orange", "B: Cream"]
+  expect tab.texts(css(".back .made")) == ["A", "B"]
+  expect symbols_in(tab, 1) == ["ring"] and step_numbers(tab) == ["2", "1"]
+  expect tab.attribute(css(".back .stain:first-child"), "fill") == "#f5bb1d"
+  expect tab.attribute(css(".blend:nth-child(2)"), "fill") == "#f4711c"
+
+  tab.click("Drop it")
+  expect held(tab) == work and tab.count(css(".made")) == 0 and not is_in_trial(tab)
+  tab.click("Undo")
+  tab.click("Keep it")
+  expect message(tab) == "3 of 15 panes colored." and step_numbers(tab) == []
+}
+
+test "a refused change to a step takes out no later step, and leaves Redo" {
+  tab = in_trial()
+  for (number, glass) in [(8, "Gold"), (0, "Ruby"), (1, "Pearl")] { color(tab, number, glass) }
+  tab.click("Undo")
+  color(tab, 8, "Cobalt")
+  expect step_numbers(tab) == ["2", "1"] and tab.is_enabled("Redo")
+  color(tab, 8, "Gold")
+  expect step_numbers(tab) == [] and is_in_trial(tab)
+}
+
+test "a trial that Undo reopens turns Notes off again" {
+  tab = in_trial()
+  for button in ["Drop it", "Notes", "Undo"] { tab.click(button) }
+  expect is_in_trial(tab) and tab.attribute("Notes", "aria-pressed") == "false"
+  tab.click("Undo")
+  expect not is_in_trial(tab) and tab.is_disabled("Undo")
+}
+
+test "a right guess is still a guess, and the step that fills the window keeps the trial" {
+  tab = in_trial()
+  solve(tab, 2)
+  expect spoken(tab) == "Step 2 (front pane 2) is a guess: another glass fitted too."
+  for number in 2..14 { color(tab, number, playing.first_solution[number]) }
+  expect message(tab) == "Step 14 is forced: only pearl fitted."
+  expect tab.name_of(pane(11)) == "Back pane 4, pearl, step 12, a guess"
+  expect tab.name_of(pane(12)) == "Back pane 5, gold, step 13, forced"
+  numbers: List<Text> = [
+    "1", "2?", "3?", "4", "5", "6?", "7", "8", "9", "10", "11?", "12?", "13", "14",
+  ]
+  expect step_numbers(tab) == numbers
+
+  color(tab, 14, "Ruby")
+  expect tab.count(css(".sunlight")) == 1 and not are_apart(tab) and step_numbers(tab) == []
+  tab.press("t")
+  expect tab.is_disabled("Trial") and message(tab).starts_with("The sun comes through.")
+  tab.click("Chapel 1")
+  expect tab.name_of(css(".lit")) == "Chapel 1, finished"
+  tab.click("Close")
+  tab.click("Undo")
+  expect is_in_trial(tab) and step_numbers(tab) == numbers and are_apart(tab)
+}
+
+test "no trial opens on a crossed patch, or on a pane that nothing fits" {
+  tab = open_tab("/")
+  color(tab, 0, "Cobalt")
+  tab.click("Trial")
+  expect message(tab) == "No trial can open while patch A is crossed." and not is_in_trial(tab)
+  color(tab, 0, "Gold")
+  tab.press("t")
+  expect spoken(tab) == "No trial can open while nothing fits the outlined pane (back pane 1) ."
+  expect not is_in_trial(tab)
+  color(tab, 0, "Ruby")
+  tab.press("t")
+  expect is_in_trial(tab)
+}
