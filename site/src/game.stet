@@ -168,6 +168,7 @@ pub fn open_trial() {
     say(:too_crossed_for_a_trial(crossed))
   } else if not stuck.is_empty() {
     say(:too_stuck_for_a_trial(stuck))
+    uncover_stuck_panes()
   } else {
     change_trial(it => it.open_trial())
   }
@@ -176,6 +177,11 @@ pub fn open_trial() {
 pub fn keep_trial() { change_trial(it => it.keep_trial()) }
 
 pub fn drop_trial() { change_trial(it => it.drop_trial()) }
+
+pub fn rule_out() {
+  change_trial(it => it.rule_out())
+  sheets.slide(true)
+}
 
 fn change_trial(make_change: fn(edit Board) fails Refusal) {
   change(it => make_change(edit it)) catch refusal { say(:refused_in_trial(refusal)) }
@@ -243,4 +249,10 @@ fn after_change() {
 fn show_change() {
   @remark = none
   if @is_finished { sheets.slide(false) }
+  uncover_stuck_panes()
+}
+
+// An outline on the sheet that's underneath can't be seen.
+fn uncover_stuck_panes() {
+  if @stuck_panes.any(pane => @design.pattern.side_of(pane) != sheets.top) { sheets.slide(true) }
 }

@@ -80,3 +80,15 @@ pub fn note(tab: BrowserTab, number: Int, glasses: [Str]) {
   for glass in glasses { color(tab, number, glass) }
   tab.click("Notes")
 }
+
+// The panes that are outlined because nothing fits them, going by the outlines' shapes.
+pub fn outlined(tab: BrowserTab) -> List<Int> {
+  if tab.count(css(".stuck")) == 0 { return [] }
+  List.filled_by(tab.count(css(".pane")), number => number).filter(number => {
+    outline = tab.attribute(pane(number), "d") else panic("a pane has an outline")
+    tab.count(css(".glazing:has(#pane-{number}) .stuck[d='{outline}']")) == 1
+  })
+}
+
+// In Rose 12, whose back starts at 17, these go in back panes 6, 1 and 4. Nothing then fits pane 24.
+pub const rose_steps: List<(Int, Text)> = [(22, "Pearl"), (17, "Ruby"), (20, "Gold")]

@@ -20,7 +20,7 @@
 .corrections { display: flex; }
 
 .message { min-height: 5.6rem; padding: 0.7rem 0.85rem; border-radius: var(--radius); background: #ffffff0b; }
-.message .refusal { color: var(--alarm); }
+.message :is(.refusal, .dead-end) { color: var(--alarm); }
 
 .patches h2 { margin-bottom: 0.5rem; font-size: 1.1rem; font-weight: 500; color: var(--candle); }
 .patches ul { display: grid; grid-template-columns: repeat(auto-fill, minmax(8.8rem, 1fr)); gap: 0.3rem 0.2rem; margin: 0; padding: 0; }

@@ -25,7 +25,10 @@ pub view Message() {
       none => <p>{advice()}</p>
     }
     <GoOn/>
-    if game.board.trial is some(open) { <trials.Endings trial={open}/> }
+    if game.board.trial is some(open) {
+      if open.is_at_dead_end() { <trials.DeadEnd trial={open}/> }
+      <trials.Endings trial={open}/>
+    }
   </div>
 }
 

@@ -9,7 +9,7 @@ import ../words
 import ./hints { HintMarks }
 import ./svg
 import ./symbols { Badge, Mark, Roundel, note_spot }
-import ./trials { StepTile }
+import ./trials { StepTile, StuckMarks }
 
 // The rim is wider than the lead, so it's set outward, where it covers no more of the glass.
 const rim_offset = 2.5
@@ -33,6 +33,7 @@ pub view Sheet(side: Side) {
       <g class="signs">
         <Refusal side={side}/>
         <Shadow side={side}/>
+        <StuckMarks side={side}/>
         for pane in @panes { <Label pane={pane}/> }
         <g class="clues">
           for index in 0..game.design.patches.size { <ClueSign index={index}/> }

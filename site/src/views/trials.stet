@@ -1,9 +1,11 @@
 // A trial's button, what the page says about it, and its marks on the panes.
 import icons { Icon }
 import ../game
+import ../geometry/pattern { Side }
 import ../logic/trial { Trial }
 import ../words
 import ./hints { SpokenName }
+import ./svg
 import ./symbols { Mark }
 
 pub view TrialButton() {
@@ -61,13 +63,37 @@ pub view LastStep(trial: Trial) {
   </p>
 }
 
+pub view DeadEnd(trial: Trial) {
+  <p>
+    <b class="dead-end">"Dead end:"</b>
+    " "
+    <NothingFits panes={game.stuck_panes}/>
+    match trial.guess_count() {
+      0 => {}
+      1 => " The guess may be to blame."
+      else => " One of the guesses may be to blame."
+    }
+  </p>
+}
+
 pub view Endings(trial: Trial) {
   <div class="endings">
     <button class="small" disabled={trial.is_at_dead_end()} on.click={game.keep_trial()}>
       "Keep it"
     </button>
     <button class="small" on.click={game.drop_trial()}>"Drop it"</button>
+    if trial.disproved() is not none {
+      <button class="small primary" on.click={game.rule_out()}>"Rule it out"</button>
+    }
   </div>
+}
+
+pub view StuckMarks(side: Side) {
+  live pattern = game.design.pattern
+
+  for pane in game.stuck_panes if @pattern.side_of(pane) == side key pane {
+    <path class="stuck" d={svg.path(@pattern.outline_of(pane))}/>
+  }
 }
 
 // A step is a square with a number, where firm glass is a disc.

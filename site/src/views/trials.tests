@@ -1,6 +1,7 @@
 import test_tabs { BrowserTab, css, open_tab, wait }
 import ../playing {
-  are_apart, color, held, is_in_trial, message, note, pane, solve, spoken, step_numbers, symbols_in,
+  are_apart, color, held, is_in_trial, message, note, outlined, pane, rose_steps, solve, spoken,
+  step_numbers, symbols_in,
 }
 
 with test_tabs
@@ -114,8 +115,81 @@ test "no trial opens on a crossed patch, or on a pane that nothing fits" {
   color(tab, 0, "Gold")
   tab.press("t")
   expect spoken(tab) == "No trial can open while nothing fits the outlined pane (back pane 1) ."
-  expect not is_in_trial(tab)
+  expect not is_in_trial(tab) and outlined(tab) == [8] and are_apart(tab)
   color(tab, 0, "Ruby")
   tab.press("t")
-  expect is_in_trial(tab)
+  expect is_in_trial(tab) and outlined(tab) == []
+}
+
+test "forced steps lead to a dead end, which rules the first one out" {
+  tab = in_trial("/?window=rose-12")
+  for (number, glass) in rose_steps { color(tab, number, glass) }
+  steps: List<Text> = [
+    "Back pane 1, ruby, step 2, forced",
+    "Back pane 4, gold, step 3, forced",
+    "Back pane 6, pearl, step 1",
+  ]
+  dead_end = "Dead end: nothing fits the outlined pane (back pane 8) ."
+  expect spoken(tab) == "Step 3 (back pane 4) is forced: only gold fitted. {dead_end}"
+  expect held(tab) == steps and step_numbers(tab) == ["2", "3", "1"]
+  expect outlined(tab) == [24] and tab.is_disabled("Keep it")
+
+  color(tab, 4, "Cobalt")
+  expect spoken(tab) == "Erase, change or undo a step before you take another. {dead_end}"
+  expect held(tab) == steps
+
+  tab.click("Together")
+  tab.click("Rule it out")
+  expect tab.count(css(".pane")) == 34 and held(tab) == ["Back pane 6, maybe cobalt"]
+  expect symbols_in(tab, 22) == ["moon"] and outlined(tab) == [] and not is_in_trial(tab)
+
+  tab.click("Undo")
+  expect held(tab) == steps and outlined(tab) == [24]
+  tab.click("Drop it")
+  expect held(tab) == []
+}
+
+test "a dead end after a guess rules nothing out, and goes when the guess is changed" {
+  tab = in_trial()
+  color(tab, 8, "Gold")
+  color(tab, 2, "Ruby")
+  expect message(tab)
+    == "Step 2 is a guess: another glass fitted too. Dead end: nothing fits the outlined pane. The guess may be to blame."
+  expect outlined(tab) == [0] and not tab.is_visible("Rule it out")
+  color(tab, 2, "Cobalt")
+  expect message(tab) == "Step 2 is a guess: another glass fitted too."
+  expect step_numbers(tab) == ["2?", "1"] and outlined(tab) == [] and tab.is_enabled("Keep it")
+  color(tab, 8, "Erase")
+  expect held(tab) == [] and is_in_trial(tab)
+}
+
+test "ruling out leaves a pane its other notes, or else the other glasses that fit" {
+  has_notes = each(true, false)
+  tab = open_tab("/")
+  if has_notes { note(tab, 0, ["Gold", "Pearl"]) }
+  tab.click("Trial")
+  color(tab, 0, "Gold")
+  expect message(tab) == "Step 1 supposes gold. Dead end: nothing fits the outlined pane."
+  expect outlined(tab) == [8]
+  tab.click("Rule it out")
+  expect held(tab) == ["Front pane 1, maybe {if has_notes { "pearl" } else { "ruby" }}"]
+}
+
+test "each pane of a dead end is outlined and named" {
+  tab = in_trial()
+  for (number, glass) in [(2, "Ruby"), (4, "Pearl"), (12, "Gold"), (8, "Gold")] {
+    color(tab, number, glass)
+  }
+
+  expect outlined(tab) == [0, 1]
+  expect spoken(tab).ends_with(
+    "nothing fits the 2 outlined panes (front pane 1, front pane 2) . One of the guesses may be to blame."
+  )
+}
+
+test "the sheets part for a dead end that's on the one underneath" {
+  tab = in_trial()
+  tab.click("Together")
+  color(tab, 0, "Gold")
+  expect outlined(tab) == [8] and are_apart(tab)
 }
