@@ -16,8 +16,14 @@
 .glasses button[aria-pressed="true"] { background: #ffffff14; box-shadow: inset 0 0 0 2px var(--candle); color: #fff; }
 
 .buttons { display: flex; flex-wrap: wrap; align-items: center; gap: 0.5rem 0.4rem; }
-.buttons > button { flex: auto; }
+.buttons > :is(button, .segmented), .segmented button { flex: auto; }
 .corrections { display: flex; }
+
+/* The column has room for Front, Back, Notes, Trial and Hint in one row, but not for their icons. */
+@media (orientation: landscape) {
+  .buttons > button > svg { display: none; }
+  .buttons > button, .segmented button { padding-inline: 0.35rem; }
+}
 
 .message { min-height: 5.6rem; padding: 0.7rem 0.85rem; border-radius: var(--radius); background: #ffffff0b; }
 .message :is(.refusal, .dead-end) { color: var(--alarm); }
@@ -53,6 +59,7 @@
 
 .finale b { display: block; font: 1.25rem var(--font-heading); color: var(--candle); }
 .message button { margin-top: 0.6rem; }
+.message:has(.endings) p { margin: 0 0 0.2rem; }
 .endings { display: flex; flex-wrap: wrap; column-gap: 0.4rem; }
 .message ul { margin: 0; padding: 0; list-style: none; }
 .message li + li { margin-top: 0.25rem; }

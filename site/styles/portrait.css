@@ -1,8 +1,8 @@
 /* On a tall screen, the page scrolls, and the controls stay at the bottom. */
 @media (orientation: portrait) {
-  /* A pane is scrolled clear of the controls, which are tallest while they explain a hint. */
+  /* A pane is scrolled clear of the controls, which are tallest with a hint or a trial. */
   .pane { scroll-margin-block: 1rem 18rem; }
-  .game:has(.message li) .pane { scroll-margin-bottom: 23rem; }
+  .game:has(.message li, .endings) .pane { scroll-margin-bottom: 23rem; }
 
   .game { display: flex; flex-direction: column; }
   h1 { font-size: clamp(1rem, 4.8vw, 1.6rem); }
@@ -28,7 +28,7 @@
   }
 
   .message { order: -1; }
-  .buttons > button { flex: none; }
+  .buttons > :is(button, .segmented) { flex: none; }
   .corrections { margin-inline-start: auto; }
 
   /* The glass is put away at the end, to uncover the floor. */
@@ -42,6 +42,13 @@
   .game:has(.finished:not(.apart)) { height: 100dvh; }
   .stage.finished:not(.apart) { flex-basis: 0; min-height: 0; }
   .finished:not(.apart) .window { --size: min(var(--widest, 96vw), 46dvh, 64cqh); }
+}
+
+/* On a narrow phone, the buttons share what room there is, so that they need no further row. */
+@media (orientation: portrait) and (max-width: 25rem) {
+  .buttons { column-gap: 0.2rem; }
+  .buttons button { padding-inline: 0.3rem; }
+  .buttons > :is(button, .segmented) { flex: auto; }
 }
 
 /* On a small phone, it takes in the light's whole width too. */

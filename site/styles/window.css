@@ -89,4 +89,4 @@
 .step text { font: 700 19px var(--font-sans); letter-spacing: -0.5px; text-anchor: middle; }
 .step:is(.ruby, .cobalt) :is(text, .mark) { fill: #fff; }
 .step:is(.gold, .pearl) :is(text, .mark) { fill: #2b2430; }
-.stuck { fill: #ff8a7a40; stroke: var(--alarm); stroke-width: 7; stroke-linejoin: round; }
+.stuck { fill: #ff8a7a1f; stroke: var(--alarm); stroke-width: 7; stroke-linejoin: round; }

@@ -15,13 +15,13 @@ pub view Stage() {
     if game.is_finished { Window.scroll_into_view("message") }
   }
 
-  // On a phone, a remark may be out of sight, and so may a hint's pane.
+  // On a phone, the message may be out of sight, and so may a hint's pane or a dead end's.
   task show_remark {
-    run while game.remark is not none
-    restart on game.remarks_made, sheets.is_apart, viewport.width
+    run while game.remark is not none or game.is_in_trial
+    restart on game.remarks_made, game.board.trial, sheets.is_apart, viewport.width
 
     Window.scroll_into_view("message")
-    pane = game.hinted_pane else return
+    pane = game.hinted_pane else game.stuck_panes.first() else return
 
     // This waits for the sheets to glide. Showing the pane can move the words, so they go last.
     await sleep(600ms)

@@ -6,7 +6,9 @@ import ../design { Design }
 import ../logic/board { Board }
 import ../logic/glass { Glass }
 import ../logic/hint { hint_for }
-import ../playing { color, first_solution, message, pane, seen_objections, solve, symbols_in }
+import ../playing {
+  color, first_solution, message, pane, rose_steps, seen_objections, solve, symbols_in,
+}
 import ../progress { Progress, Work }
 
 with test_tabs
@@ -399,5 +401,79 @@ test "on any screen, the question fits, and a double tap on Start over can't ans
     asker = tab.bounding_box(css(".corrections [aria-haspopup]"))
     expect not asker.overlaps(tab.bounding_box("Clear the window"))
     tab.tap("Keep my work")
+  }
+}
+
+// This uses an event, since a test's click would scroll the page by itself.
+fn put(tab: BrowserTab, number: Int, glass: Str) {
+  tab.fire_event(glass, "click")
+  tab.fire_event(pane(number), "click")
+}
+
+fn check_dead_end(tab: BrowserTab, start: Str, first_pane: Int, screen: (Int, Int)) {
+  wait(700ms)
+  check_remark(tab, start, screen)
+  expect is_on_screen(tab, pane(first_pane), screen) and is_in_sight(tab, pane(first_pane))
+}
+
+test "on the smallest screens, a dead end is in sight with its pane, however it comes" {
+  set_time_limit(3m)
+  screen = each((568, 320), (320, 568))
+  tab = phone(screen.0, screen.1)
+  tab.visit("/?window=rose-12")
+  tab.tap("Trial")
+  for (number, glass) in rose_steps { put(tab, number, glass) }
+  check_dead_end(tab, "Step 3 is forced", 24, screen)
+  expect tab.texts(css(".message button")) == ["Keep it", "Drop it", "Rule it out"]
+  tab.tap("Rule it out")
+  tab.tap("Together")
+  tab.press("ctrl+z")
+  check_dead_end(tab, "Step 3 is forced", 24, screen)
+  tab.reload()
+  check_dead_end(tab, "Step 3 is forced", 24, screen)
+  resize(tab, (screen.1, screen.0))
+  check_dead_end(tab, "Step 3 is forced", 24, (screen.1, screen.0))
+}
+
+// Two guesses, two stuck panes and a refusal make the most that a trial has to say.
+test "on any screen, a trial's message and buttons come wholly into sight, with a dead end's first pane" {
+  set_time_limit(10m)
+  tab = phone()
+  tab.set_frame_rate(4)
+  for screen in screens {
+    resize(tab, screen)
+    tab.scroll_by(css(".bench"), 0.0, to_top)
+    put(tab, 0, "Gold")
+    tab.fire_event("Trial", "click")
+    check_dead_end(tab, "No trial can open", 8, screen)
+
+    put(tab, 0, "Gold")
+    tab.scroll_by(css(".bench"), 0.0, to_bottom)
+    tab.fire_event("Trial", "click")
+    check_remark(tab, "A trial is open", screen)
+
+    for (number, glass) in [(2, "Ruby"), (4, "Pearl"), (12, "Gold")] { put(tab, number, glass) }
+    tab.scroll_by(css(".bench"), 0.0, to_bottom)
+    put(tab, 8, "Gold")
+    check_dead_end(tab, "Step 4 is forced", 0, screen)
+
+    tab.scroll_by(css(".bench"), 0.0, to_top)
+    put(tab, 4, "Ruby")
+    check_dead_end(tab, "Ruby doesn't fit", 0, screen)
+    tab.fire_event("Drop it", "click")
+  }
+}
+
+test "Trial shares a row with Notes and Hint, and from 360 pixels up a phone needs no second row" {
+  set_time_limit(3m)
+  tab = phone()
+  for screen in screens + [(360, 640)] {
+    tab.resize(screen.0, screen.1)
+    middle = tab.bounding_box("Trial").y + tab.bounding_box("Trial").height / 2.0
+    is_one_row = 360 <= screen.0 <= 480
+    for button in ["Notes", "Hint", if is_one_row { "Start over" } else { "Back" }] {
+      box = tab.bounding_box(button)
+      expect box.y < middle < box.y + box.height
+    }
   }
 }
