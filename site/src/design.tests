@@ -161,3 +161,19 @@ test "no window has changed" {
   expect digest == 469_178_361
   expect codec.hex(sha256.sha256(panes)[..8]) == "8c82b3149cd94873"
 }
+
+// The widest number, such as "28?", fills a box of 32 by 14 above the middle of its label. That
+// reaches past the label's circle, so a badge may graze a corner.
+test "in every window, a badge and its tick leave room for a step's number" {
+  set_time_limit(5m)
+  design = Design(each(catalog.all()))
+  for pane, label in design.labels {
+    for patch in design.patches.filter(it => it.has(pane)) {
+      center = patch.room.center - label
+      for (spot, radius) in [(center, 23.0), (center + Point { x: 13.5, y: -13.5 }, 8.0)] {
+        nearest = Point { x: spot.x.clamp(-16.0, 16.0), y: spot.y.clamp(-16.5, -2.5) }
+        expect spot.distance_to(nearest) > radius - 0.5
+      }
+    }
+  }
+}

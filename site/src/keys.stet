@@ -35,7 +35,7 @@ pub fn press(event: KeyEvent) {
     :other_sheet => go_to_other_sheet()
     :slide => sheets.slide(not sheets.is_apart)
     :notes => if not game.is_in_trial { sheets.toggle_noting() }
-    :trial => game.open_trial()
+    :trial => if not game.is_in_trial { open_trial(is_by_key: true) }
     :hint => {
       game.ask_for_hint()
       if game.hinted_pane is some(pane) { focus(pane) }
@@ -61,6 +61,14 @@ pub fn press_on(pane: Size, event: KeyEvent) {
   event.prevent_default()
 }
 
+// Opening a trial disables buttons that may have the focus, so the keys go back to the window.
+pub fn open_trial(is_by_key: Bool) {
+  game.open_trial()
+  if is_by_key and game.is_in_trial { return_to_window() }
+}
+
+pub fn return_to_window() { focus(tab_stop(sheets.top)) }
+
 fn move_from(pane: Size, arrow: Arrow) { focus(travel.next_pane(game.design.pattern, pane, arrow)) }
 
 fn go_to_other_sheet() {
@@ -73,4 +81,4 @@ pub fn tab_stop(side: Side) -> Size {
   if panes.has(sheets.cursor) { sheets.cursor } else { panes[0] }
 }
 
-fn focus(pane: Size) { Window.focus("pane-{pane}") }
+pub fn focus(pane: Size) { Window.focus("pane-{pane}") }

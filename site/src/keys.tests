@@ -1,5 +1,5 @@
 import test_tabs { BrowserTab, css, open_tab, role }
-import ./playing { message, pane, solve, symbols_in }
+import ./playing { held, is_in_trial, message, pane, solve, symbols_in }
 
 with test_tabs
 
@@ -168,4 +168,36 @@ test "the help lists the ten blends, and the game ignores keys while it's open" 
   tab.press("s")
   tab.press("escape")
   expect tab.count(role(:dialog)) == 0 and tab.value("Slide the sheets") == "0"
+}
+
+test "a trial is played by the keys, and each of its buttons hands the focus back to a pane" {
+  tab = open_tab("/")
+  tab.focus(pane(3))
+  tab.press_in("Trial", "enter")
+  expect is_in_trial(tab) and tab.is_focused(pane(3))
+  for key in ["2", "enter", "up", "1", "space"] { tab.press(key) }
+  expect held(tab) == ["Front pane 1, ruby, step 2, forced", "Front pane 4, gold, step 1"]
+  tab.press("delete")
+  tab.press_in("Keep it", "enter")
+  expect held(tab) == ["Front pane 4, gold"] and tab.is_focused(pane(0))
+
+  tab.press_in("Hint", "t")
+  expect is_in_trial(tab) and tab.is_focused(pane(0))
+  tab.press_in("Drop it", "space")
+  expect not is_in_trial(tab) and tab.is_focused(pane(0))
+
+  for key in ["t", "right", "2", "enter"] { tab.press(key) }
+  tab.focus(pane(5))
+  tab.press_in("Rule it out", "enter")
+  expect tab.name_of(css(":focus")) == "Front pane 2, maybe pearl"
+}
+
+test "the keys still work after a click has disabled Trial, or taken Drop it away" {
+  tab = open_tab("/")
+  for (button, key, glass) in [("Trial", "2", "Gold"), ("Drop it", "3", "Cobalt")] {
+    tab.click(button)
+    tab.press(key)
+    expect tab.texts(css(".glasses [aria-pressed=true]")) == [glass]
+    expect tab.count(css(".pane:focus")) == 0
+  }
 }

@@ -31,6 +31,22 @@ pub view Help(on.close) {
     <p>
       "Every window has just one answer, and you never have to guess. A good start is a pane with two patches in it, since it must have a glass that's in both. A patch of one glass twice settles both of its panes. Failing those, suppose a glass for a pane, follow what it forces, and rule it out if some pane is left with none."
     </p>
+    <h3>"Trials"</h3>
+    <p>
+      <b>"Trial"</b>
+      " lets you try a supposition safely. The glass that's already in is firm, and it and your notes stay as they are. Each glass that you put in is a numbered step, and has to fit: no neighbor has it, and it spoils no patch. Erasing or changing a step takes out the later ones."
+    </p>
+    <p>
+      "After the first, a step is forced if no other glass fitted there. Otherwise it's a guess, and has a question mark. If nothing fits some empty pane, that's a dead end, and the pane is outlined."
+    </p>
+    <p>
+      <b>"Keep it"</b>
+      " makes the steps firm, and "
+      <b>"Drop it"</b>
+      " takes them out. At a dead end with no guess, "
+      <b>"Rule it out"</b>
+      " drops them, and takes step 1's glass out of that pane's notes. A pane with no notes gets the other glasses that fit."
+    </p>
     <h3>"The ten blends"</h3>
     <ul class="chart">
       for blend in Blend.all {

@@ -32,3 +32,14 @@ test "the help has a way in for every window" {
     expect tab.has_text(role(:dialog), way_in(Design(id).puzzle.rules))
   }
 }
+
+test "the help explains trials, and lists their key" {
+  tab = open_tab("/")
+  tab.click("How to play")
+  for term in [
+    "firm", "numbered step", "forced", "guess", "dead end", "Keep it", "Drop it", "Rule it out",
+    "Open a trial",
+  ] {
+    expect tab.has_text(role(:dialog), term)
+  }
+}

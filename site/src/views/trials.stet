@@ -2,6 +2,7 @@
 import icons { Icon }
 import ../game
 import ../geometry/pattern { Side }
+import ../keys
 import ../logic/trial { Trial }
 import ../words
 import ./hints { SpokenName }
@@ -9,7 +10,10 @@ import ./svg
 import ./symbols { Mark }
 
 pub view TrialButton() {
-  <button disabled={game.is_finished or game.is_in_trial} on.click={game.open_trial()}>
+  <button
+    disabled={game.is_finished or game.is_in_trial}
+    on.click={keys.open_trial(is_by_key: event.click_count == 0)}
+  >
     <Icon name={icons.flask_conical}/>
     "Trial"
   </button>
@@ -78,14 +82,43 @@ pub view DeadEnd(trial: Trial) {
 
 pub view Endings(trial: Trial) {
   <div class="endings">
-    <button class="small" disabled={trial.is_at_dead_end()} on.click={game.keep_trial()}>
+    <button
+      class="small"
+      disabled={trial.is_at_dead_end()}
+      on.click={
+        game.keep_trial()
+        hand_on_focus(event)
+      }
+    >
       "Keep it"
     </button>
-    <button class="small" on.click={game.drop_trial()}>"Drop it"</button>
-    if trial.disproved() is not none {
-      <button class="small primary" on.click={game.rule_out()}>"Rule it out"</button>
+    <button
+      class="small"
+      on.click={
+        game.drop_trial()
+        hand_on_focus(event)
+      }
+    >
+      "Drop it"
+    </button>
+    if trial.disproved() is some(move) {
+      // The focus brings the pane's new notes into sight, and has a screen reader say them.
+      <button
+        class="small primary"
+        on.click={
+          game.rule_out()
+          keys.focus(move.pane)
+        }
+      >
+        "Rule it out"
+      </button>
     }
   </div>
+}
+
+// A button that ends a trial goes away, and would take the keys' focus with it.
+fn hand_on_focus(click: PointerEvent) {
+  if click.click_count == 0 { keys.return_to_window() }
 }
 
 pub view StuckMarks(side: Side) {
