@@ -184,7 +184,16 @@ pub fn rule_out() {
 }
 
 fn change_trial(make_change: fn(edit Board) fails Refusal) {
+  if has_missed_a_move() { return }
   change(it => make_change(edit it)) catch refusal { say(:refused_in_trial(refusal)) }
+}
+
+// A tab that was frozen may not have heard of another's move yet. Its trial would then save the
+// old firm glass and notes over the new.
+fn has_missed_a_move() -> Bool {
+  seen = copy @board
+  @saved.read_again()
+  @board != seen
 }
 
 // Each time that it's asked, the hint goes one stage further.
@@ -233,10 +242,12 @@ fn change<E>(make_change: fn(edit Board) fails E) fails E {
 }
 
 pub fn step_back() {
+  if @is_in_trial and has_missed_a_move() { return }
   if @history.undo(edit @board) { after_change() }
 }
 
 pub fn step_forward() {
+  if @is_in_trial and has_missed_a_move() { return }
   if @history.redo(edit @board) { after_change() }
 }
 

@@ -1,7 +1,10 @@
 import json
-import test_tabs { css, open_tab }
+import test_tabs { BrowserTab, css, open_tab, role, wait }
 import ./design { Design }
-import ./playing { color, message, pane, solve, symbols_in }
+import ./playing {
+  are_apart, color, held, is_in_trial, message, outlined, pane, rose_steps, solve, step_numbers,
+  symbols_in,
+}
 
 with test_tabs
 
@@ -113,4 +116,76 @@ test "a saved trial that couldn't have been played is dropped, and the firm glas
 
   expect first_board(`{"placed":["ruby"],"trial":[` + steps + "]}")
     == first_board(`{"placed":["ruby"]}`)
+}
+
+fn visit_window(tab: BrowserTab, from: Str, frame: Str, to: Str) {
+  tab.click(from)
+  tab.click(role(:tab, frame))
+  tab.click(to)
+}
+
+test "an open trial is there in another tab, after a reload and after another window" {
+  set_time_limit(2m)
+  (one, other) = (open_tab("/?window=rose-12"), open_tab("/?window=rose-12"))
+  other.click("Notes")
+  one.click("Trial")
+  for (number, glass) in rose_steps[..2] { color(one, number, glass) }
+  steps: List<Text> = ["Back pane 1, ruby, step 2, forced", "Back pane 6, pearl, step 1"]
+  expect held(other) == steps and step_numbers(other) == ["2", "1"]
+  expect other.attribute("Notes", "aria-pressed") == "false"
+
+  one.reload()
+  expect held(one) == steps and are_apart(one)
+  visit_window(one, "Rose 12", "Chapel", "Chapel 1")
+  expect not is_in_trial(one)
+  visit_window(one, "Chapel 1", "Rose", "Rose 12")
+  expect held(one) == steps and step_numbers(one) == ["2", "1"]
+
+  color(other, 20, "Gold")
+  expect outlined(one) == [24] and outlined(other) == [24]
+  one.click("Drop it")
+  for tab in [one, other] { expect not is_in_trial(tab) and held(tab) == [] }
+}
+
+test "the gallery shows a trial's glass only once it's kept" {
+  set_time_limit(2m)
+  tab = open_tab("/?window=rose-12")
+  tab.click("Trial")
+  for (number, glass) in rose_steps[..2] { color(tab, number, glass) }
+  for is_kept in [false, true] {
+    if is_kept { tab.click("Keep it") }
+    tab.click("Rose 12")
+    wait(1s)
+    expect tab.count(css("[aria-current] .lead")) == 1
+    expect (tab.count(css("[aria-current] :is(.tint, .blend)")) > 0) == is_kept
+    tab.click("Close")
+  }
+}
+
+// A phone freezes a tab that's in the background.
+test "a trial in a tab that has missed another's move doesn't take that firm glass away" {
+  target = each("Trial", "Keep it", "Drop it", "Rule it out", "Undo", "Redo", pane(8))
+  tab = open_tab("/")
+  if target != "Trial" {
+    tab.click("Trial")
+    color(tab, if target == "Rule it out" { 0 } else { 8 }, "Gold")
+  }
+
+  if target == "Redo" { tab.click("Undo") }
+  tab.store(:local, key, `{"windows":{"chapel-1":{"placed":["ruby","pearl"]}}}`, is_heard: false)
+  tab.click(target)
+  expect message(tab) == "2 of 15 panes colored."
+  tab.reload()
+  expect held(tab) == ["Front pane 1, ruby", "Front pane 2, pearl"]
+}
+
+test "a trial goes on when nothing can be saved" {
+  tab = open_tab("/")
+  solve(tab, 1)
+  tab.set_storage_full(true)
+  tab.click("Trial")
+  for (number, glass) in [(8, "Gold"), (1, "Pearl")] { color(tab, number, glass) }
+  tab.click("Undo")
+  tab.click("Keep it")
+  expect held(tab) == ["Front pane 1, ruby", "Back pane 1, gold"]
 }
