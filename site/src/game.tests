@@ -2,18 +2,45 @@
 import json
 import random { Rng }
 import test_tabs { BrowserTab, css, open_tab }
-import ./playing { first_solution, pane, symbols_in }
+import ./playing { first_solution, is_in_trial, outlined, pane, symbols_in }
 import ./words
 
 with test_tabs
 
 // Only a few panes are played, so that steps often meet. Panes 8 and 9 are on the back sheet.
-table Spot | pane: Size | neighbors: List<Size> {
-  left     | 0          | [2, 3]
-  middle   | 2          | [0, 1, 3, 4]
-  behind   | 8          | [9, 10, 11]
-  below    | 9          | [8, 10, 11, 12]
+table Spot | pane: Size {
+  left     | 0
+  middle   | 2
+  behind   | 8
+  below    | 9
 }
+
+const neighbors: List<List<Size>> = [
+  [2, 3],
+  [2, 4],
+  [0, 1, 3, 4],
+  [0, 2, 4, 5, 7],
+  [1, 2, 3, 6, 7],
+  [3, 7],
+  [4, 7],
+  [3, 4, 5, 6],
+  [9, 10, 11],
+  [8, 10, 11, 12],
+  [8, 9, 12, 13],
+  [8, 9, 12, 14],
+  [9, 10, 11, 13, 14],
+  [10, 12],
+  [11, 12],
+]
+
+// Each patch's two panes, and its two glasses.
+const patches: List<(Size, Size, Glass, Glass)> = [
+  (0, 8, :ruby, :gold),
+  (1, 8, :gold, :pearl),
+  (3, 9, :gold, :cobalt),
+  (5, 13, :cobalt, :pearl),
+  (6, 14, :ruby, :cobalt),
+]
 
 type Play =
   | put(Spot, Glass)
@@ -27,14 +54,33 @@ type Play =
   | slide_apart
   | reload
   | change_tabs
+  | open_trial
+  | keep_it
+  | drop_it
+  | rule_it_out
 
 type Presses = Int where 1 <= it <= 3
 
-data Cell { glass: Glass? = none, notes: List<Glass> = [] }
-data Trail { past: List<List<Cell>> = [], future: List<List<Cell>> = [] }
+// A cell's glass is firm unless it has a step's number.
+data Cell {
+  glass: Glass? = none,
+  notes: List<Glass> = [],
+  step: Int? = none,
+  is_guess: Bool = false,
+}
+
+// The cells, and whether a trial is open.
+type State = (List<Cell>, Bool)
+
+data Trail { past: List<State> = [], future: List<State> = [] }
 
 // The tabs share the window, and each has its own trail for Undo.
-data Model { cells: List<Cell>, trail: Trail = Trail {}, other_trail: Trail = Trail {} }
+data Model {
+  cells: List<Cell>,
+  is_in_trial: Bool = false,
+  trail: Trail = Trail {},
+  other_trail: Trail = Trail {},
+}
 
 fn right_glass(number: Size) -> Glass? { Glass.from_name(first_solution[number].lower_ascii()) }
 
@@ -42,11 +88,75 @@ fn Model.is_solved(self) -> Bool {
   @cells.map(cell => cell.glass) == List.filled_by(15, number => right_glass(number))
 }
 
-fn Model.change_to(edit self, cells: [Cell]) {
-  if cells == @cells { return }
-  @trail = Trail { past: @trail.past + [@cells] }
+fn Model.change_to(edit self, cells: [Cell], is_in_trial: Bool = false) {
+  if cells == @cells and is_in_trial == @is_in_trial { return }
+  @trail = Trail { past: @trail.past + [(@cells, @is_in_trial)] }
   @other_trail = Trail {}
   @cells = cells
+  @is_in_trial = is_in_trial
+}
+
+fn has_a_cross(cells: [Cell]) -> Bool {
+  patches.any(((front, back, one, other)) => {
+    not [(one, other), (other, one)].any(
+      ((a, b)) => (cells[front].glass else a) == a and (cells[back].glass else b) == b
+    )
+  })
+}
+
+fn fitting(cells: [Cell], number: Size) -> List<Glass> {
+  Glass.all.filter(glass => {
+    var tried: List<Cell> = copy cells
+    tried[number].glass = glass
+    not has_a_cross(tried) and neighbors[number].all(other => cells[other].glass != glass)
+  })
+}
+
+fn stuck(cells: [Cell]) -> List<Int> {
+  List
+    .filled_by(15, it => it)
+    .filter(it => cells[it].glass is none and fitting(cells, it).is_empty())
+}
+
+fn without_steps_from(cells: [Cell], first: Int) -> List<Cell> {
+  cells.map(cell => if (cell.step else 0) >= first { Cell { notes: cell.notes } } else { cell })
+}
+
+fn made_firm(cells: [Cell]) -> List<Cell> {
+  cells.map(cell => Cell { glass: cell.glass, notes: cell.notes })
+}
+
+fn Model.is_at_dead_end(self) -> Bool { @is_in_trial and not stuck(@cells).is_empty() }
+
+fn Model.can_rule_out(self) -> Bool { @is_at_dead_end() and not @cells.any(cell => cell.is_guess) }
+
+fn Model.open_trial(edit self) {
+  if @is_solved() or has_a_cross(@cells) or not stuck(@cells).is_empty() { return }
+  @change_to(copy @cells, is_in_trial: true)
+}
+
+fn Model.take_step(edit self, number: Size, glass: Glass) {
+  cell = copy @cells[number]
+  if cell.step is none and (cell.glass is not none or @is_at_dead_end()) { return }
+  step = cell.step else (@cells.count(it => it.step is not none) + 1)
+  var cells = without_steps_from(@cells, step)
+  if cell.glass != glass {
+    choices = fitting(cells, number)
+    if not choices.has(glass) { return }
+    cells[number] = Cell { glass, notes: cell.notes, step, is_guess: step > 1 and choices.size > 1 }
+  }
+
+  is_full = cells.all(it => it.glass is not none)
+  @change_to(if is_full { made_firm(cells) } else { cells }, is_in_trial: not is_full)
+}
+
+fn Model.rule_out(edit self) {
+  if not @can_rule_out() { return }
+  number = @cells.find_where(cell => cell.step == 1) else panic("a dead end has a first step")
+  var cells = without_steps_from(@cells, 1)
+  if cells[number].notes.is_empty() { cells[number].notes = fitting(cells, number) }
+  cells[number].notes.retain(glass => glass != @cells[number].glass)
+  @change_to(cells)
 }
 
 fn Model.set(edit self, number: Size, cell: Cell) {
@@ -57,8 +167,13 @@ fn Model.set(edit self, number: Size, cell: Cell) {
 }
 
 fn Model.put(edit self, spot: Spot, glass: Glass) {
+  if @is_in_trial {
+    @take_step(spot.pane, glass)
+    return
+  }
+
   cell = copy @cells[spot.pane]
-  if spot.neighbors.any(other => @cells[other].glass == glass) { return }
+  if neighbors[spot.pane].any(other => @cells[other].glass == glass) { return }
   @set(spot.pane, Cell { ..cell, glass: if cell.glass == glass { none } else { glass } })
 }
 
@@ -72,18 +187,24 @@ fn Model.note(edit self, spot: Spot, glass: Glass) {
 
 fn Model.rub_out(edit self, spot: Spot) {
   cell = copy @cells[spot.pane]
-  @set(spot.pane, if cell.glass is none { Cell {} } else { Cell { notes: cell.notes } })
+  if not @is_in_trial {
+    @set(spot.pane, if cell.glass is none { Cell {} } else { Cell { notes: cell.notes } })
+  } else if cell.step is some(step) {
+    @change_to(without_steps_from(@cells, step), is_in_trial: true)
+  }
 }
 
 fn Model.undo(edit self) {
   earlier = @trail.past.pop() else return
-  @trail.future.push(replace(edit @cells, earlier))
+  @trail.future.push((@cells, @is_in_trial))
+  (@cells, @is_in_trial) = earlier
   @other_trail = Trail {}
 }
 
 fn Model.redo(edit self) {
   later = @trail.future.pop() else return
-  @trail.past.push(replace(edit @cells, later))
+  @trail.past.push((@cells, @is_in_trial))
+  (@cells, @is_in_trial) = later
   @other_trail = Trail {}
 }
 
@@ -104,7 +225,11 @@ fn Model.follow_hint(edit self, tab: BrowserTab) {
 fn shows(tab: BrowserTab, number: Size, cell: Cell) -> Bool {
   maybe = cell.notes.map(glass => "{glass.name}").join(" or ")
   words: Text = if cell.glass is some(glass) {
-    glass.name
+    match cell.step {
+      none => glass.name
+      some(1) => "{glass.name}, step 1"
+      some(step) => "{glass.name}, step {step}, {if cell.is_guess { "a guess" } else { "forced" }}"
+    }
   } else if cell.notes.is_empty() {
     "empty"
   } else {
@@ -132,7 +257,15 @@ fn check_tab(tab: BrowserTab, model: Model, trail: Trail) {
 
   expect tab.is_disabled("Undo") == trail.past.is_empty()
   expect tab.is_disabled("Redo") == trail.future.is_empty()
-  expect tab.is_disabled("Start over") == model.cells.all(cell => cell == Cell {})
+  expect tab.is_disabled("Start over")
+    == (model.is_in_trial or model.cells.all(cell => cell == Cell {}))
+  expect is_in_trial(tab) == model.is_in_trial and tab.is_disabled("Notes") == model.is_in_trial
+  if model.is_in_trial {
+    expect outlined(tab) == stuck(model.cells) and tab.attribute("Notes", "aria-pressed") == "false"
+    expect tab.is_disabled("Keep it") == model.is_at_dead_end()
+    expect tab.is_visible("Rule it out") == model.can_rule_out()
+  }
+
   expect (tab.count(css(".sunlight")) == 1) == model.is_solved()
 }
 
@@ -144,7 +277,7 @@ fn use_tool(tab: BrowserTab, tool: Str, spot: Spot, is_noting: Bool = false) {
 }
 
 fn press(tab: BrowserTab, button: Str) {
-  if tab.is_enabled(button) { tab.click(button) }
+  if tab.is_visible(button) and tab.is_enabled(button) { tab.click(button) }
 }
 
 fn answer_start_over(tab: BrowserTab, answer: Str) {
@@ -158,6 +291,9 @@ fn take_step(tab: BrowserTab, play: Play, edit model: Model) {
     :put(spot, glass) => {
       use_tool(tab, glass.name, spot)
       model.put(spot, glass)
+    }
+    :note(_, _) | :hint(_) | :start_over if model.is_in_trial => for key in ["n", "h"] {
+      tab.press(key)
     }
     :note(spot, glass) => {
       use_tool(tab, glass.name, spot, is_noting: true)
@@ -190,6 +326,22 @@ fn take_step(tab: BrowserTab, play: Play, edit model: Model) {
       model.trail = Trail {}
     }
     :change_tabs => (model.trail, model.other_trail) = (model.other_trail, model.trail)
+    :open_trial => {
+      tab.press("t")
+      model.open_trial()
+    }
+    :keep_it => {
+      press(tab, "Keep it")
+      if not model.is_at_dead_end() { model.change_to(made_firm(model.cells)) }
+    }
+    :drop_it => {
+      press(tab, "Drop it")
+      model.change_to(without_steps_from(model.cells, 1))
+    }
+    :rule_it_out => {
+      press(tab, "Rule it out")
+      model.rule_out()
+    }
   }
 }
 
@@ -240,6 +392,26 @@ test "two tabs agree with the model, whatever is played" {
   check_game(plays, seed % 2 == 1)
 }
 
+// Most of these plays are glasses that fit their pane in an empty window, so that trials get going.
+fn random_play_with_trials(edit rng: Rng) -> Play {
+  spot = Spot.all[rng.below(4)]
+  glasses = fitting(List.filled(15, Cell {}), spot.pane)
+  match rng.below(20) {
+    0..=3 => :open_trial
+    4..=10 => :put(spot, glasses[rng.below(glasses.size)])
+    11 | 12 => :rule_it_out
+    13 => if rng.below(2) == 0 { :keep_it } else { :drop_it }
+    else => random_play(edit rng)
+  }
+}
+
+test "two tabs agree with the model through trials, whatever is played" {
+  set_time_limit(5m)
+  var rng = random.new(each(0..4)), plays: List<Play> = [:note(:left, :gold), :open_trial]
+  for _ in 0..40 { plays.push(random_play_with_trials(edit rng)) }
+  check_game(plays, false)
+}
+
 test "a finished window takes no more moves, in either tab" {
   set_time_limit(2m)
   strays: List<Play> = [:put(:left, :pearl), :put(:left, :ruby), :rub_out(:behind), :hint(1)]
@@ -252,7 +424,13 @@ test "a finished window takes no more moves, in either tab" {
 test "however a window comes to be finished, the sun shows in both tabs" {
   set_time_limit(2m)
   last = Play.put(:middle, :cobalt)
-  ways: List<List<Play>> = [[last], [:hint(3)], [last, :undo, :redo], [last, :start_over, :undo]]
+  ways: List<List<Play>> = [
+    [last],
+    [:hint(3)],
+    [last, :undo, :redo],
+    [last, :start_over, :undo],
+    [:open_trial, last, :undo, :redo],
+  ]
   part_both: List<Play> = [:slide_apart, :change_tabs, :slide_apart, :change_tabs]
   check_game(each(ways).flat_map(play => part_both + [play]), true)
 }

@@ -67,7 +67,8 @@ pub fn step_numbers(tab: BrowserTab) -> List<Text> { tab.texts(css(".step")) }
 
 // What a screen reader hears of the panes that aren't empty.
 pub fn held(tab: BrowserTab) -> List<Text> {
-  List.filled_by(tab.count(css(".pane")), number => tab.name_of(pane(number)))
+  List
+    .filled_by(tab.count(css(".pane")), number => tab.name_of(pane(number)))
     .filter(name => not name.ends_with(", empty"))
 }
 
@@ -90,5 +91,6 @@ pub fn outlined(tab: BrowserTab) -> List<Int> {
   })
 }
 
-// In Rose 12, whose back starts at 17, these go in back panes 6, 1 and 4. Nothing then fits pane 24.
+// In Rose 12, whose back starts at 17, these go in back panes 6, 1 and 4. Nothing then fits
+// pane 24.
 pub const rose_steps: List<(Int, Text)> = [(22, "Pearl"), (17, "Ruby"), (20, "Gold")]

@@ -19,7 +19,9 @@ pub view Message() {
       some(:explanation(step)) => <Explanation step={step}/>
       some(:too_crossed_for_a_trial(patches)) => <trials.TooCrossed patches={patches}/>
       some(:too_stuck_for_a_trial(panes)) => <trials.TooStuck panes={panes}/>
-      some(:refused_in_trial(refusal)) => <p class="refusal">{words.refusal(refusal, game.board.puzzle.rules)}</p>
+      some(:refused_in_trial(refusal)) => <p class="refusal">
+        {words.refusal(refusal, game.board.puzzle.rules)}
+      </p>
       none if game.board.trial is some(open) => <trials.LastStep trial={open}/>
       none if game.is_finished => <Finale/>
       none => <p>{advice()}</p>

@@ -42,7 +42,12 @@ pub view SheetChoice() {
 }
 
 pub view NotesSwitch() {
-  <button class="notes" disabled={game.is_in_trial} aria-pressed={sheets.is_noting} on.click={sheets.toggle_noting()}>
+  <button
+    class="notes"
+    disabled={game.is_in_trial}
+    aria-pressed={sheets.is_noting}
+    on.click={sheets.toggle_noting()}
+  >
     <Icon name={icons.pencil}/>
     "Notes"
   </button>
