@@ -110,6 +110,7 @@ pub fn Board.open_trial(edit self, steps: [Move] = []) -> ignorable Bool {
         and trial.stuck_panes(@puzzle.rules, @placed).is_empty())
   }
 
+  proof the_rules_show_a_cross_and_the_end(self)
   open = Trial.of(@puzzle.rules, @placed, steps) else return false
   if not open.placed().has(none) { return false }
   @trial = open
@@ -136,6 +137,7 @@ pub fn Board.take_step(edit self, move: Move) {
   } else {
     @placed = open.placed()
     @trial = none
+    proof the_rules_show_a_cross_and_the_end(self)
   }
 }
 
@@ -143,6 +145,9 @@ pub fn Board.take_step(edit self, move: Move) {
 pub fn Board.erase_step(edit self, pane: Size) {
   require pane < @placed.size and @trial is not none
   claim @has_the_work_of(old self) and @trial is not none
+  claim fails
+    == (@placed[pane] is not none
+      or (old @as_shown().placed[pane] is none and not @notes[pane].is_empty()))
   claim if fails { identical(self, old self) }
   claim if old @trial is some(before) and @trial is some(after) {
     after.steps == before.steps[..before.steps_before(pane)]
@@ -301,4 +306,14 @@ pub proof fn a_full_board_is_finished_unless_a_patch_is_crossed(board: Board) {
   prove if every clue in board.puzzle.rules.clues { board.standing(clue) != :spoiled } {
     rules.completes(board.puzzle.rules, board.placed, glasses)
   }
+}
+
+// A trial can't look at the answer, so this is how it knows of a cross, and of the end.
+proof fn the_rules_show_a_cross_and_the_end(board: Board) {
+  spec keeps_the_rules = trial.keeps_the_rules(board.puzzle.rules, board.placed)
+  claim keeps_the_rules
+    == every clue in board.puzzle.rules.clues { board.standing(clue) != :spoiled }
+  claim if keeps_the_rules { board.is_finished() == not board.placed.has(none) }
+
+  if not board.placed.has(none) { a_full_board_is_finished_unless_a_patch_is_crossed(board) }
 }

@@ -15,13 +15,11 @@ pub type Trial {
 pub type Refusal = firm_glass | notes | dead_end | blocked(Move, Obstacle)
 
 // The firm glass leaves a trial somewhere to go, and each step could be taken in its turn.
-pub fn is_sound(rules: Rules, firm: [Glass?], steps: [Move]) -> Bool {
+spec fn is_sound(rules: Rules, firm: [Glass?], steps: [Move]) -> Bool {
   firm.size == rules.pane_count()
     and keeps_the_rules(rules, firm)
     and stuck_panes(rules, firm).is_empty()
-    and List
-      .filled_by(steps.size, i => i)
-      .all(i => can_take(rules, laid(firm, steps[..i]), steps[i]))
+    and every index, step in steps { can_take(rules, laid(firm, steps[..index]), step) }
 }
 
 // Whether no neighbors match, and no patch is crossed.
@@ -59,6 +57,11 @@ pub fn stuck_panes(rules: Rules, placed: [Glass?]) -> List<Size> {
         and every glass: Glass { not fits(rules, placed, Move { pane, glass }) })
   }
 
+  // Glass that's part of an answer leaves no pane stuck.
+  claim every glasses: List<Glass> {
+    if completes(rules, placed, glasses) { result.is_empty() }
+  }
+
   panes: List<Size> = List.filled_by(placed.size, pane => pane)
   panes.filter(pane => placed[pane] is none and options(rules, placed, pane).is_empty())
 }
@@ -77,7 +80,13 @@ pub fn Trial.of(rules: Rules, firm: [Glass?], steps: [Move]) -> Trial? {
     trial.rules == rules and trial.firm == firm and trial.steps == steps
   }
 
-  if is_sound(rules, firm, steps) { Trial { rules, firm, steps } } else { none }
+  if firm.size != rules.pane_count() or not keeps_the_rules(rules, firm) { return none }
+  if not stuck_panes(rules, firm).is_empty() { return none }
+  for index, step in steps {
+    if not can_take(rules, laid(firm, steps[..index]), step) { return none }
+  }
+
+  Trial { rules, firm, steps }
 }
 
 // The glass that shows in each pane.
@@ -88,6 +97,10 @@ pub fn Trial.placed(self) -> Coloring {
     @steps.any(step => step.pane == pane) or result[pane] == @firm[pane]
   }
 
+  // No step matches a neighbor, or crosses a patch.
+  claim keeps_the_rules(@rules, result)
+
+  proof steps_keep_the_rules(self, @steps.size)
   laid(@firm, @steps)
 }
 
@@ -176,7 +189,7 @@ pub fn Trial.guess_count(self) -> Size {
 pub fn Trial.disproved(self) -> Move? {
   claim (result is not none)
     == (@is_at_dead_end() and every index in 0..@steps.size { not @is_guess(index) })
-  claim if result is some(move) { move == @steps[0] }
+  claim if result is some(move) { move == @steps[0] and move.pane < @firm.size }
 
   // No answer that has the firm glass has this move.
   claim every glasses: List<Glass> {
@@ -185,5 +198,55 @@ pub fn Trial.disproved(self) -> Move? {
     }
   }
 
-  if @is_at_dead_end() and @guess_count() == 0 { @steps[0] } else { none }
+  if not @is_at_dead_end() or @guess_count() > 0 { return none }
+  proof a_step_fills_one_pane(self, 0)
+  prove every index in 0..@steps.size { not @is_guess(index) }
+  prove every glasses: List<Glass> {
+    if completes(@rules, @firm, glasses) and glasses[@steps[0].pane] == @steps[0].glass {
+      completes(@rules, @placed_after(@steps.size), glasses)
+    }
+  } by {
+    if completes(@rules, @firm, glasses) and glasses[@steps[0].pane] == @steps[0].glass {
+      forced_steps_follow_from_the_first(self, @steps.size, glasses)
+    }
+  }
+
+  @steps[0]
+}
+
+proof fn a_step_fills_one_pane(trial: Trial, index: Size) {
+  require index < trial.steps.size
+
+  spec step = trial.steps[index]
+  spec before = trial.placed_after(index)
+  claim step.pane < before.size and before[step.pane] is none and fits(trial.rules, before, step)
+  claim every pane, held in trial.placed_after(index + 1) {
+    held == if pane == step.pane { some(step.glass) } else { before[pane] }
+  }
+}
+
+proof fn steps_keep_the_rules(trial: Trial, count: Size) {
+  require count <= trial.steps.size
+  claim keeps_the_rules(trial.rules, trial.placed_after(count))
+
+  if count > 0 {
+    steps_keep_the_rules(trial, count - 1)
+    a_step_fills_one_pane(trial, count - 1)
+  }
+}
+
+// An answer that has the firm glass and the first step has each forced step too.
+proof fn forced_steps_follow_from_the_first(trial: Trial, count: Size, glasses: [Glass]) {
+  require 1 <= count <= trial.steps.size and every index in 0..count { not trial.is_guess(index) }
+  require completes(trial.rules, trial.firm, glasses)
+  require glasses[trial.steps[0].pane] == trial.steps[0].glass
+  claim completes(trial.rules, trial.placed_after(count), glasses)
+
+  a_step_fills_one_pane(trial, count - 1)
+  if count > 1 {
+    forced_steps_follow_from_the_first(trial, count - 1, glasses)
+    spec pane = trial.steps[count - 1].pane
+    prove not trial.is_guess(count - 1)
+    prove options(trial.rules, trial.placed_after(count - 1), pane).has(glasses[pane])
+  }
 }
