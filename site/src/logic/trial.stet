@@ -199,7 +199,6 @@ pub fn Trial.disproved(self) -> Move? {
   }
 
   if not @is_at_dead_end() or @guess_count() > 0 { return none }
-  proof a_step_fills_one_pane(self, 0)
   prove every index in 0..@steps.size { not @is_guess(index) }
   prove every glasses: List<Glass> {
     if completes(@rules, @firm, glasses) and glasses[@steps[0].pane] == @steps[0].glass {
@@ -246,7 +245,6 @@ proof fn forced_steps_follow_from_the_first(trial: Trial, count: Size, glasses: 
   if count > 1 {
     forced_steps_follow_from_the_first(trial, count - 1, glasses)
     spec pane = trial.steps[count - 1].pane
-    prove not trial.is_guess(count - 1)
     prove options(trial.rules, trial.placed_after(count - 1), pane).has(glasses[pane])
   }
 }
