@@ -72,6 +72,13 @@ def faults_in_mode(tab, mode):
         point_at(tab, name)
         yield from faults_in(tab, "button:enabled")
 
+    # A dead end offers Rule it out, which has colors of its own.
+    for target in ["Trial", "Gold", "#pane-0"]:
+        tab.click(target)
+    point_at(tab, "Rule it out")
+    yield from faults_in(tab, "button:enabled")
+    tab.click("Drop it")
+
     # The gallery has other colors for a window that's finished.
     for hints in [0, 45]:
         for _ in range(hints):

@@ -208,9 +208,26 @@ def play(tab, slug, device):
     check_sheets_apart(tab, f"{where}, finished")
 
 
+def play_again_as_a_trial(tab, slug, device):
+    """Takes all but one of the finished window's glasses as steps, whose symbols are smaller."""
+    *steps, _ = panes_of(tab, ".glazing")
+    tab.open_window(slug)
+    tab.click("Trial")
+
+    # This click counts as a key's, so a pane has the focus, and is outlined across the other sheet.
+    tab.settle()
+    tab.run("() => document.querySelector('.pane:focus').blur()")
+    for pane in steps:
+        tab.click(pane.holds.capitalize())
+        tab.click(f"#pane-{pane.number}")
+    assert tab.run("() => document.querySelectorAll('.step').length") == len(steps)
+    check_both_sheets(tab, f"{slug} on a {device}, in a trial")
+
+
 with chromium.open_tab() as tab:
     tab.resize(390, 800, 3)
     play(tab, "chapel-1", "phone")
+    play_again_as_a_trial(tab, "chapel-1", "phone")
     tab.resize(1280, 800, 2)
     play(tab, "rose-1", "laptop")
 
