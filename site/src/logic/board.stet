@@ -209,13 +209,10 @@ pub fn Board.rule_out(edit self) {
     }
   }
 
-  // If the firm glass is right, a pane whose notes allowed its right glass still has notes that do.
-  claim if every pane in 0..@placed.size { not @is_wrong(pane) } {
-    every pane, right in @puzzle.solution {
-      @notes[pane] == (old @notes)[pane]
-        or @notes[pane].has(right)
-          == ((old @notes)[pane].is_empty() or (old @notes)[pane].has(right))
-    }
+  // If the firm glass is right, the pane's right glass is noted, unless the player had left it out.
+  claim if disproved is some(move) and every pane in 0..@placed.size { not @is_wrong(pane) } {
+    (before, right) = ((old @notes)[move.pane], @puzzle.solution[move.pane])
+    @notes[move.pane].has(right) == (before.is_empty() or before.has(right))
   }
 
   move = @trial?.disproved() else return
