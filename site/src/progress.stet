@@ -70,13 +70,17 @@ pub fn Work.replayed(self, puzzle: Puzzle) -> Board {
 
   var board = Board(puzzle)
   for pane in 0..puzzle.rules.pane_count() {
+    if @placed.get(pane) is some(some(glass)) { board.place(Move { pane, glass }) }
+  }
+
+  // The notes come after all of the glass, which would otherwise clear some that were saved.
+  for pane in 0..puzzle.rules.pane_count() {
     invariant every other, notes in board.notes {
       every glass: Glass {
         notes.has(glass) == (other < pane and @has_note(other, glass))
       }
     }
 
-    if @placed.get(pane) is some(some(glass)) { board.place(Move { pane, glass }) }
     notes = @notes.get(pane) else continue
     for glass in Glass.all {
       if notes.has(glass) { board.toggle_note(pane, glass) }

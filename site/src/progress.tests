@@ -94,6 +94,11 @@ test "a save from before there were trials opens with none" {
   expect board.placed[0] == :ruby and board.notes[1] == [:cobalt] and board.trial is none
 }
 
+test "a saved note of a neighbor's glass comes back, whichever pane is first" {
+  board = first_board(`{"placed":[null,null,"ruby"],"notes":[["ruby"],[],[],["ruby","gold"]]}`)
+  expect board.placed[2] == :ruby and board.notes[..4] == [[:ruby], [], [], [:ruby, :gold]]
+}
+
 test "a trial is saved with its steps in order, even if it has none" {
   var board = first_board(`{"placed":["ruby"]}`)
   steps = [Move { pane: 8, glass: :gold }, Move { pane: 1, glass: :pearl }]
