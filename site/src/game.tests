@@ -122,6 +122,12 @@ fn without_steps_from(cells: [Cell], first: Int) -> List<Cell> {
   cells.map(cell => if (cell.step else 0) >= first { Cell { notes: cell.notes } } else { cell })
 }
 
+// Takes the glass that's in this pane out of its neighbors' notes.
+fn clear_notes_around(edit cells: List<Cell>, number: Size) {
+  glass = cells[number].glass else return
+  for other in neighbors[number] { cells[other].notes.retain(it => it != glass) }
+}
+
 fn made_firm(cells: [Cell]) -> List<Cell> {
   cells.map(cell => Cell { glass: cell.glass, notes: cell.notes })
 }
@@ -163,6 +169,7 @@ fn Model.set(edit self, number: Size, cell: Cell) {
   if @is_solved() { return }
   var cells = copy @cells
   cells[number] = cell
+  if cell.glass != @cells[number].glass { clear_notes_around(edit cells, number) }
   @change_to(cells)
 }
 
@@ -213,13 +220,20 @@ fn Model.redo(edit self) {
 fn Model.follow_hint(edit self, tab: BrowserTab) {
   cells = copy @cells
   panes = List.filled_by(15, number => Size(number))
-  number = panes.first_where(it => not shows(tab, it, cells[it])) else return
+  changed = panes.filter(it => not shows(tab, it, cells[it]))
+
+  // The neighbors of the hint's pane change too, if they lose a note.
+  number = changed.first_where(it => cells[it].glass is not none or has_glass(tab, it)) else return
   wrong = panes.filter(it => cells[it].glass is not none and cells[it].glass != right_glass(it))
   expect if wrong.is_empty() { cells[number].glass is none } else { wrong.has(number) }
   @set(number, Cell {
     ..cells[number],
     glass: if wrong.is_empty() { right_glass(number) } else { none },
   })
+}
+
+fn has_glass(tab: BrowserTab, number: Size) -> Bool {
+  Glass.all.any(glass => tab.name_of(pane(number)).ends_with(", {glass.name}"))
 }
 
 fn shows(tab: BrowserTab, number: Size, cell: Cell) -> Bool {
@@ -410,6 +424,16 @@ test "two tabs agree with the model through trials, whatever is played" {
   var rng = random.new(each(0..4)), plays: List<Play> = [:note(:left, :gold), :open_trial]
   for _ in 0..40 { plays.push(random_play_with_trials(edit rng)) }
   check_game(plays, false)
+}
+
+test "a glass clears the same notes in both tabs, and a reload clears no more" {
+  set_time_limit(2m)
+  notes = Spot.all.flat_map(spot => [Play.note(spot, :ruby), Play.note(spot, :gold)])
+  plays: List<Play> = [
+    :hint(3), :put(:middle, :ruby), :undo, :redo, :change_tabs, :note(:left, :ruby), :reload,
+    :put(:middle, :gold), :rub_out(:middle), :undo, :undo,
+  ]
+  check_game(notes + plays, false)
 }
 
 test "a finished window takes no more moves, in either tab" {

@@ -42,14 +42,23 @@ pub fn Board.clashes(self, move: Move) -> List<Size> {
   @puzzle.rules.neighbors[move.pane].filter(other => @placed[other] == move.glass)
 }
 
-// Returns false, and changes nothing, if a neighbor has the same glass.
+// The glass goes from its neighbors' notes. Returns false, and changes nothing, if a neighbor has
+// the same glass.
 pub fn Board.place(edit self, move: Move) -> ignorable Bool {
   require move.pane < @placed.size and @trial is none
   spec neighbors = old @puzzle.rules.neighbors[move.pane]
   claim result == every other in neighbors { (old @placed)[other] != move.glass }
   claim if result { @placed[move.pane] == move.glass } else { identical(self, old self) }
   claim every pane in 0..@placed.size { pane == move.pane or @placed[pane] == (old @placed)[pane] }
-  claim @puzzle == old @puzzle and @notes == old @notes and @trial is none
+  claim @puzzle == old @puzzle and @trial is none
+
+  // That glass goes from the neighbors' notes, and no other note comes or goes.
+  claim every pane, notes in old @notes {
+    every glass: Glass {
+      is_cleared = result and glass == move.glass and neighbors.has(pane)
+      @notes[pane].has(glass) == (notes.has(glass) and not is_cleared)
+    }
+  }
 
   // The right glass is only ever refused because a wrong one is next to it.
   claim if not result and move.glass == @puzzle.solution[move.pane] {
@@ -58,7 +67,14 @@ pub fn Board.place(edit self, move: Move) -> ignorable Bool {
 
   if not @clashes(move).is_empty() { return false }
   @placed[move.pane] = move.glass
+  @clear_notes_beside(move)
   true
+}
+
+fn Board.clear_notes_beside(edit self, move: Move) {
+  for pane in @puzzle.rules.neighbors[move.pane] {
+    @notes[pane].retain(glass => glass != move.glass)
+  }
 }
 
 // Takes the glass out of a pane, which uncovers its notes. If it has no glass, the notes go.

@@ -1,0 +1,118 @@
+// A glass clears its neighbors' notes. In the first window, pane 0 shares an edge with 2 and 3,
+// pane 1 with 2 and 4, and pane 8 with 9, 10 and 11.
+import test_tabs { BrowserTab, css, open_tab }
+import ./playing { are_apart, color, held, note, pane, symbols_in }
+
+with test_tabs
+
+const first_notes: List<Text> = [
+  "Front pane 1, maybe ruby or gold",
+  "Front pane 2, maybe ruby",
+  "Front pane 3, maybe ruby or cobalt",
+  "Front pane 4, maybe ruby",
+  "Back pane 1, maybe ruby or gold",
+]
+
+// What the other panes are left with, once ruby is in pane 0.
+const notes_left: List<Text> = [
+  "Front pane 2, maybe ruby",
+  "Front pane 3, maybe cobalt",
+  "Back pane 1, maybe ruby or gold",
+]
+
+fn with_first_notes() -> BrowserTab {
+  tab = open_tab("/")
+  for number in [0, 8] { note(tab, number, ["Ruby", "Gold"]) }
+  note(tab, 2, ["Ruby", "Cobalt"])
+  for number in [1, 3] { note(tab, number, ["Ruby"]) }
+  tab
+}
+
+test "a glass clears its neighbors' notes and no others, as one change" {
+  tab = with_first_notes()
+  color(tab, 0, "Ruby")
+  cleared = ["Front pane 1, ruby"] + notes_left
+  expect held(tab) == cleared and tab.name_of(pane(3)) == "Front pane 4, empty"
+  expect symbols_in(tab, 2) == ["moon"] and symbols_in(tab, 3) == []
+  tab.click("Undo")
+  expect held(tab) == first_notes
+  tab.click("Redo")
+  expect held(tab) == cleared
+}
+
+test "erasing a glass uncovers its own notes, and brings back none of its neighbors'" {
+  tab = with_first_notes()
+  color(tab, 0, "Ruby")
+  color(tab, 0, each("Erase", "Ruby"))
+  expect held(tab) == first_notes[..1] + notes_left
+}
+
+test "a note under a neighbor's glass is cleared, by the keyboard with the sheets together" {
+  tab = open_tab("/")
+  note(tab, 2, ["Ruby", "Cobalt"])
+  color(tab, 2, "Cobalt")
+  tab.click("Together")
+  for key in ["1", "enter"] { tab.press_in(pane(0), key) }
+  tab.press_in(pane(2), "delete")
+  expect not are_apart(tab)
+  tab.click("Apart")
+  expect held(tab) == ["Front pane 1, ruby", "Front pane 3, maybe cobalt"]
+  expect symbols_in(tab, 2) == ["moon"]
+}
+
+test "a refused glass clears nothing, but one that crosses a patch does" {
+  tab = open_tab("/")
+  color(tab, 0, "Ruby")
+  note(tab, 4, ["Ruby", "Cobalt"])
+  color(tab, 2, "Ruby")
+  expect held(tab) == ["Front pane 1, ruby", "Front pane 5, maybe ruby or cobalt"]
+  color(tab, 1, "Cobalt")
+  expect tab.texts(css(".patches .spoiled b")) == ["B: Cream"]
+  expect held(tab) == ["Front pane 1, ruby", "Front pane 2, cobalt", "Front pane 5, maybe ruby"]
+}
+
+test "changing a glass clears notes of the new one, and brings back none of the old" {
+  tab = open_tab("/")
+  note(tab, 2, ["Ruby", "Gold", "Pearl"])
+  for glass in ["Gold", "Ruby"] { color(tab, 0, glass) }
+  expect held(tab) == ["Front pane 1, ruby", "Front pane 3, maybe pearl"]
+  tab.click("Undo")
+  expect held(tab) == ["Front pane 1, gold", "Front pane 3, maybe ruby or pearl"]
+}
+
+test "only a hint's last press clears notes" {
+  tab = open_tab("/")
+  note(tab, 9, ["Gold", "Cobalt"])
+  for _ in 0..2 {
+    tab.click("Hint")
+    expect held(tab) == ["Back pane 2, maybe gold or cobalt"]
+  }
+
+  tab.click("Hint")
+  expect held(tab) == ["Back pane 1, gold", "Back pane 2, maybe cobalt"]
+  tab.click("Undo")
+  expect held(tab) == ["Back pane 2, maybe gold or cobalt"]
+}
+
+test "a neighbor's glass can be noted by hand, and that note outlasts other moves" {
+  tab = open_tab("/")
+  color(tab, 0, "Ruby")
+  note(tab, 2, ["Ruby", "Pearl"])
+  expect symbols_in(tab, 2) == ["heart", "ring"]
+  color(tab, 1, "Pearl")
+  expect held(tab) == ["Front pane 1, ruby", "Front pane 2, pearl", "Front pane 3, maybe ruby"]
+}
+
+test "a pane that only meets the glass at a corner keeps its note" {
+  set_time_limit(2m)
+  tab = open_tab("/?window=rose-12")
+  tab.click("Notes")
+  for number in 0..34 { tab.click(pane(number)) }
+  tab.click("Notes")
+  color(tab, 0, "Ruby")
+  expect tab.name_of(pane(0)) == "Front pane 1, ruby"
+  for number in 1..34 {
+    expect tab.name_of(pane(number))
+      .ends_with(if number is 1 | 2 | 4 { ", empty" } else { ", maybe ruby" })
+  }
+}
