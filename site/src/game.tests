@@ -129,7 +129,12 @@ fn clear_notes_around(edit cells: List<Cell>, number: Size) {
 }
 
 fn made_firm(cells: [Cell]) -> List<Cell> {
-  cells.map(cell => Cell { glass: cell.glass, notes: cell.notes })
+  var firm = cells.map(cell => Cell { glass: cell.glass, notes: cell.notes })
+  for number, cell in cells {
+    if cell.step is not none { clear_notes_around(edit firm, number) }
+  }
+
+  firm
 }
 
 fn Model.is_at_dead_end(self) -> Bool { @is_in_trial and not stuck(@cells).is_empty() }
@@ -434,6 +439,15 @@ test "a glass clears the same notes in both tabs, and a reload clears no more" {
     :put(:middle, :gold), :rub_out(:middle), :undo, :undo,
   ]
   check_game(notes + plays, false)
+}
+
+test "a trial clears notes in both tabs once it's kept" {
+  set_time_limit(2m)
+  plays: List<Play> = [
+    :note(:middle, :ruby), :note(:below, :gold), :open_trial, :put(:left, :ruby),
+    :put(:behind, :gold), :change_tabs, :drop_it, :undo, :keep_it, :undo, :redo, :reload,
+  ]
+  check_game(plays, false)
 }
 
 test "a finished window takes no more moves, in either tab" {

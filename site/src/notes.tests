@@ -116,3 +116,32 @@ test "a pane that only meets the glass at a corner keeps its note" {
       .ends_with(if number is 1 | 2 | 4 { ", empty" } else { ", maybe ruby" })
   }
 }
+
+test "a trial's steps clear notes when they're kept, and not before" {
+  tab = with_first_notes()
+  note(tab, 9, ["Gold", "Cobalt"])
+  tab.click("Trial")
+  for (number, glass) in [(0, "Ruby"), (8, "Gold")] { color(tab, number, glass) }
+  open = ["Front pane 1, ruby, step 1"]
+    + first_notes[1..4]
+    + ["Back pane 1, gold, step 2, forced", "Back pane 2, maybe gold or cobalt"]
+  expect held(tab) == open
+  tab.click("Keep it")
+  expect held(tab)
+    == ["Front pane 1, ruby"] + notes_left[..2] + ["Back pane 1, gold", "Back pane 2, maybe cobalt"]
+  tab.click("Undo")
+  expect held(tab) == open
+  tab.click("Drop it")
+  expect held(tab) == first_notes + ["Back pane 2, maybe gold or cobalt"]
+}
+
+test "keeping a trial clears nothing for firm glass, or for a step that was changed" {
+  tab = open_tab("/")
+  color(tab, 0, "Ruby")
+  note(tab, 3, ["Ruby", "Gold", "Pearl"])
+  tab.click("Trial")
+  for glass in ["Gold", "Pearl"] { color(tab, 7, glass) }
+  tab.click("Keep it")
+  expect held(tab)
+    == ["Front pane 1, ruby", "Front pane 4, maybe ruby or gold", "Front pane 8, pearl"]
+}

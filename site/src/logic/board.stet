@@ -109,6 +109,20 @@ spec fn Board.has_the_work_of(self, other: Board) -> Bool {
   @puzzle == other.puzzle and @placed == other.placed and @notes == other.notes
 }
 
+// Whether each glass that has become firm is gone from its neighbors' notes, and no other note has
+// come or gone.
+spec fn Board.has_cleared_notes_since(self, before: Board) -> Bool {
+  every pane, notes in before.notes {
+    every glass: Glass {
+      is_cleared = any other in @puzzle.rules.neighbors[pane] {
+        @placed[other] == glass and before.placed[other] != glass
+      }
+
+      @notes[pane].has(glass) == (notes.has(glass) and not is_cleared)
+    }
+  }
+}
+
 // A saved trial comes with its steps. Returns false, and changes nothing, if it can't be opened.
 pub fn Board.open_trial(edit self, steps: [Move] = []) -> ignorable Bool {
   require @trial is none
@@ -143,7 +157,7 @@ pub fn Board.take_step(edit self, move: Move) {
   }
 
   claim if @trial is not none { @has_the_work_of(old self) } else { @is_finished() }
-  claim @puzzle == old @puzzle and @notes == old @notes
+  claim @puzzle == old @puzzle and @has_cleared_notes_since(old self)
   claim every pane, glass in old @placed { glass is none or @placed[pane] == glass }
 
   var open = @trial else panic("a trial is open")
@@ -151,8 +165,7 @@ pub fn Board.take_step(edit self, move: Move) {
   if open.placed().has(none) {
     @trial = open
   } else {
-    @placed = open.placed()
-    @trial = none
+    @make_firm(open)
     proof the_rules_show_a_cross_and_the_end(self)
   }
 }
@@ -187,13 +200,24 @@ pub fn Board.as_shown(self) -> Board {
 
 // Makes the steps firm, unless they're at a dead end.
 pub fn Board.keep_trial(edit self) {
-  claim self
-    == if old @trial is some(open) and open.is_at_dead_end() { old self } else { old @as_shown() }
+  claim if old @trial is some(open) and open.is_at_dead_end() {
+    self == old self
+  } else {
+    @placed == (old @as_shown()).placed and @trial is none
+  }
+
+  claim @puzzle == old @puzzle and @has_cleared_notes_since(old self)
 
   open = @trial else return
   if open.is_at_dead_end() { return }
-  @placed = open.placed()
+  @make_firm(open)
+}
+
+// An open trial never changes a note, so its steps only clear them now.
+fn Board.make_firm(edit self, kept: Trial) {
+  @placed = kept.placed()
   @trial = none
+  for step in kept.steps { @clear_notes_beside(step) }
 }
 
 pub fn Board.drop_trial(edit self) {

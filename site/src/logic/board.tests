@@ -79,6 +79,22 @@ test "a trial is kept by its last step, or when asked, but not at a dead end" {
   expect board.trial is none and board.is_finished() and not board.open_trial()
 }
 
+test "the step that fills the window clears notes for every step" {
+  var board = small_board()
+  for pane in 0..6 {
+    for glass in Glass.all { board.toggle_note(pane, glass) }
+  }
+
+  board.open_trial()
+  for pane, glass in small_solution {
+    expect board.notes.all(notes => notes == Glass.all)
+    board.take_step(Move { pane, glass })
+  }
+
+  expect board.notes[..3] == [[:ruby, :cobalt, :pearl], [:gold, :pearl], [:ruby, :cobalt, :pearl]]
+  expect board.notes[3..] == [[:ruby, :cobalt], [:gold, :cobalt], [:cobalt, :pearl]]
+}
+
 test "ruling out narrows a pane's notes, or notes the other glasses that fit" {
   cases: List<(List<Glass>, List<Glass>)> = [
     ([], [:gold]),
