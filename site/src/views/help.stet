@@ -31,10 +31,13 @@ pub view Help(on.close) {
     <p>
       "Every window has just one answer, and you never have to guess. A good start is a pane with two patches in it, since it must have a glass that's in both. A patch of one glass twice settles both of its panes. Failing those, suppose a glass for a pane, follow what it forces, and rule it out if some pane is left with none."
     </p>
+    <p>
+      "Putting a glass in a pane clears that glass from its neighbors' notes, though in a trial that waits until you keep it."
+    </p>
     <h3>"Trials"</h3>
     <p>
       <b>"Trial"</b>
-      " lets you try a supposition safely. The glass that's already in is firm, and it and your notes stay as they are. Each glass that you put in is a numbered step, and has to fit: no neighbor has it, and it spoils no patch. Erasing or changing a step takes out the later ones."
+      " lets you try a supposition safely. The glass that's already in is firm, and it and your notes stay as they are while the trial is open. Each glass that you put in is a numbered step, and has to fit: no neighbor has it, and it spoils no patch. Erasing or changing a step takes out the later ones."
     </p>
     <p>
       "After the first, a step is forced if no other glass fitted there. Otherwise it's a guess, and has a question mark. If nothing fits some empty pane, that's a dead end, and the pane is outlined."

@@ -33,6 +33,12 @@ test "the help has a way in for every window" {
   }
 }
 
+test "the help says that a glass clears notes" {
+  tab = open_tab("/")
+  tab.click("How to play")
+  expect tab.has_text(role(:dialog), "clears that glass from its neighbors' notes")
+}
+
 test "the help explains trials, and lists their key" {
   tab = open_tab("/")
   tab.click("How to play")
