@@ -60,6 +60,13 @@ pub fn Board.place(edit self, move: Move) -> ignorable Bool {
     }
   }
 
+  // A right glass never costs a pane the note of its own right glass.
+  claim if move.glass == @puzzle.solution[move.pane] {
+    every pane, right in @puzzle.solution {
+      @notes[pane].has(right) == (old @notes)[pane].has(right)
+    }
+  }
+
   // The right glass is only ever refused because a wrong one is next to it.
   claim if not result and move.glass == @puzzle.solution[move.pane] {
     any other in neighbors { @is_wrong(other) }
@@ -67,14 +74,26 @@ pub fn Board.place(edit self, move: Move) -> ignorable Bool {
 
   if not @clashes(move).is_empty() { return false }
   @placed[move.pane] = move.glass
-  @clear_notes_beside(move)
+  @clear_notes_beside([move])
   true
 }
 
-fn Board.clear_notes_beside(edit self, move: Move) {
-  for pane in @puzzle.rules.neighbors[move.pane] {
-    @notes[pane].retain(glass => glass != move.glass)
+fn Board.clear_notes_beside(edit self, moves: [Move]) {
+  claim @puzzle == old @puzzle and @placed == old @placed and @trial == old @trial
+  claim every pane, notes in old @notes {
+    every glass: Glass {
+      is_cleared = any move in moves {
+        move.glass == glass and @puzzle.rules.neighbors[pane].has(move.pane)
+      }
+
+      @notes[pane].has(glass) == (notes.has(glass) and not is_cleared)
+    }
   }
+
+  @notes = List.filled_by(@notes.size, pane => {
+    beside = moves.filter(move => @puzzle.rules.neighbors[pane].has(move.pane))
+    Glass.all.filter(glass => @notes[pane].has(glass) and beside.all(move => move.glass != glass))
+  })
 }
 
 // Takes the glass out of a pane, which uncovers its notes. If it has no glass, the notes go.
@@ -215,9 +234,19 @@ pub fn Board.keep_trial(edit self) {
 
 // An open trial never changes a note, so its steps only clear them now.
 fn Board.make_firm(edit self, kept: Trial) {
+  require kept.rules == @puzzle.rules and kept.firm == @placed
+  claim @puzzle == old @puzzle and @placed == kept.placed() and @trial is none
+  claim @has_cleared_notes_since(old self)
+
   @placed = kept.placed()
+  prove every pane, held in @placed {
+    every glass: Glass {
+      (held == glass and kept.firm[pane] != glass) == kept.steps.has(Move { pane, glass })
+    }
+  }
+
   @trial = none
-  for step in kept.steps { @clear_notes_beside(step) }
+  @clear_notes_beside(kept.steps)
 }
 
 pub fn Board.drop_trial(edit self) {
