@@ -70,6 +70,10 @@ pub fn Work.replayed(self, puzzle: Puzzle) -> Board {
 
   var board = Board(puzzle)
   for pane in 0..puzzle.rules.pane_count() {
+    invariant every notes in board.notes {
+      every glass: Glass { not notes.has(glass) }
+    }
+
     if @placed.get(pane) is some(some(glass)) { board.place(Move { pane, glass }) }
   }
 

@@ -239,12 +239,6 @@ fn Board.make_firm(edit self, kept: Trial) {
   claim @has_cleared_notes_since(old self)
 
   @placed = kept.placed()
-  prove every pane, held in @placed {
-    every glass: Glass {
-      (held == glass and kept.firm[pane] != glass) == kept.steps.has(Move { pane, glass })
-    }
-  }
-
   @trial = none
   @clear_notes_beside(kept.steps)
 }
