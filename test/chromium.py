@@ -9,6 +9,7 @@ import json
 import os
 import select
 import shutil
+import signal
 import subprocess
 import tempfile
 import threading
@@ -70,11 +71,17 @@ class Tab:
             width=width, height=height, deviceScaleFactor=pixel_ratio, mobile=False,
         )
 
+    def visit(self, address):
+        self.send("Page.navigate", url=address)
+        self.wait_for(lambda message: message.get("method") == "Page.loadEventFired")
+
     def open_window(self, slug):
         """Opens a window, with no saved work."""
         self.call("Storage.clearDataForOrigin", origin=self.site, storageTypes="local_storage")
-        self.send("Page.navigate", url=f"{self.site}/?window={slug}")
-        self.wait_for(lambda message: message.get("method") == "Page.loadEventFired")
+        self.resume_window(slug)
+
+    def resume_window(self, slug):
+        self.visit(f"{self.site}/?window={slug}")
         self.run("""async () => {
           while (!document.querySelector(".pane")) await new Promise(requestAnimationFrame)
         }""")
@@ -124,25 +131,41 @@ def find_chromium():
 
 
 @contextlib.contextmanager
-def open_tab():
-    """Serves the site in $SITE on the loopback address, for as long as the tab is in use."""
+def serve_site():
+    """Serves the site in $SITE on the loopback address, and gives its address."""
     files = functools.partial(QuietFiles, directory=os.environ["SITE"])
     server = http.server.ThreadingHTTPServer(("127.0.0.1", 0), files)
     threading.Thread(target=server.serve_forever, daemon=True).start()
+    try:
+        yield f"http://127.0.0.1:{server.server_port}"
+    finally:
+        server.shutdown()
 
-    with tempfile.TemporaryDirectory(ignore_cleanup_errors=True) as profile:
-        flags = ["--headless", "--remote-debugging-pipe", f"--user-data-dir={profile}"]
-        flags += ["--force-color-profile=srgb", "--disable-background-networking"]
-        if os.geteuid() == 0:
-            flags.append("--no-sandbox")  # Chromium has none for root.
 
-        # Chromium reads its commands from descriptor 3, and answers on 4.
-        shell = ["sh", "-c", 'exec "$@" 3<&0 4>&1 </dev/null >/dev/null 2>&1', "sh"]
-        command = shell + [find_chromium()] + flags
-        with subprocess.Popen(command, stdin=subprocess.PIPE, stdout=subprocess.PIPE) as browser:
-            try:
-                site = f"http://127.0.0.1:{server.server_port}"
-                yield Tab(browser.stdin, browser.stdout.fileno(), site)
-            finally:
-                browser.terminate()
-                server.shutdown()
+def new_profile():
+    return tempfile.TemporaryDirectory(ignore_cleanup_errors=True)
+
+
+@contextlib.contextmanager
+def run_browser(site, profile):
+    """Gives a tab. At the end all of the browser is killed, with no chance to write anything."""
+    flags = ["--headless", "--remote-debugging-pipe", f"--user-data-dir={profile}"]
+    flags += ["--force-color-profile=srgb", "--disable-background-networking"]
+    if os.geteuid() == 0:
+        flags.append("--no-sandbox")  # Chromium has none for root.
+
+    # Chromium reads its commands from descriptor 3, and answers on 4.
+    shell = ["sh", "-c", 'exec "$@" 3<&0 4>&1 </dev/null >/dev/null 2>&1', "sh"]
+    command = shell + [find_chromium()] + flags
+    pipes = {"stdin": subprocess.PIPE, "stdout": subprocess.PIPE}
+    with subprocess.Popen(command, start_new_session=True, **pipes) as browser:
+        try:
+            yield Tab(browser.stdin, browser.stdout.fileno(), site)
+        finally:
+            os.killpg(browser.pid, signal.SIGKILL)
+
+
+@contextlib.contextmanager
+def open_tab():
+    with serve_site() as site, new_profile() as profile, run_browser(site, profile) as tab:
+        yield tab

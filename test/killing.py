@@ -1,0 +1,66 @@
+#!/usr/bin/env python3
+"""Kills the browser five seconds after a change, and looks for the work when it's started again.
+
+Chromium writes local storage to the disk five seconds after the first change, and then about once
+a minute. So a game has to go on past that first write to be at risk.
+"""
+import concurrent.futures
+import sys
+import time
+
+sys.dont_write_bytecode = True
+import chromium
+
+SAFE_AGE = 5  # Seconds after which a change has to outlast the browser.
+MOMENT = 3  # Seconds that the work may take to come back.
+
+
+def held(tab):
+    """What a screen reader hears of the panes that aren't empty."""
+    return tab.run("""() => [...document.querySelectorAll(".pane")]
+      .map(pane => pane.getAttribute("aria-label")).filter(name => !name.endsWith(", empty"))""")
+
+
+def press(tab, *targets):
+    for target in targets:
+        tab.click(target)
+
+
+def expect_back(tab, slug, work):
+    tab.resume_window(slug)
+    deadline = time.monotonic() + MOMENT
+    while held(tab) != work:
+        assert time.monotonic() < deadline, f"{slug} came back with {held(tab)}, and not {work}"
+        time.sleep(0.05)
+
+
+def color_a_rose_and_start_over(start_browser):
+    with start_browser() as tab:
+        tab.resume_window("rose-1")
+        start = time.monotonic()
+        for count in range(20):
+            time.sleep(max(0, start + 2 * count - time.monotonic()))
+            press(tab, "Hint", "Hint", "Hint")
+        work = held(tab)
+        assert len(work) == 20
+        time.sleep(SAFE_AGE)
+
+    with start_browser() as tab:
+        expect_back(tab, "rose-1", work)
+        press(tab, "Start over", "Clear the window")
+        time.sleep(SAFE_AGE)
+
+    with start_browser() as tab:
+        expect_back(tab, "rose-1", [])
+        time.sleep(MOMENT)
+        assert held(tab) == [], "the cleared window got its glass back"
+
+
+def play(game):
+    with chromium.serve_site() as site, chromium.new_profile() as profile:
+        game(lambda: chromium.run_browser(site, profile))
+
+
+# The games mostly wait, so each has a browser of its own.
+with concurrent.futures.ThreadPoolExecutor() as pool:
+    list(pool.map(play, [color_a_rose_and_start_over]))
