@@ -56,11 +56,49 @@ def color_a_rose_and_start_over(start_browser):
         assert held(tab) == [], "the cleared window got its glass back"
 
 
+def kinds_of_change(pane):
+    """Presses that end in each kind of change, where `pane` has the glass that's in hand."""
+    note = [pane, "Notes", pane, "Notes"]
+    step = [pane, "Trial", pane]
+    return [
+        [], [pane], ["Erase", pane], note, note + ["Erase", pane], ["Hint"] * 3,
+        ["Undo"], ["Undo", "Redo"], ["Start over", "Clear the window"],
+        step, step + [pane], step + ["Keep it"], step + ["Drop it"],
+    ]
+
+
+def end_a_window_on_each_kind_of_change(start_browser):
+    work = {}
+    with start_browser() as tab:
+        tab.resume_window("chapel-1")
+        press(tab, "Trial", "Gold", "#pane-0")
+        time.sleep(SAFE_AGE + 1)
+        press(tab, "Rule it out")
+        work["chapel-1"] = held(tab)
+
+        for index in range(len(kinds_of_change(""))):
+            slug = f"{['chapel', 'lancet', 'rose'][index % 3]}-{index + 2}"
+            tab.resume_window(slug)
+            press(tab, "Hint", "Hint", "Hint")
+            pane, glass = tab.run("""() => {
+              const pane = document.querySelector(".pane:not([aria-label$=empty])")
+              return [`#${pane.id}`, pane.getAttribute("aria-label").split(", ")[1]]
+            }""")
+            press(tab, glass.capitalize(), *kinds_of_change(pane)[index])
+            work[slug] = held(tab)
+        time.sleep(SAFE_AGE)
+
+    with start_browser() as tab:
+        for slug in work:
+            expect_back(tab, slug, work[slug])
+
+
 def play(game):
     with chromium.serve_site() as site, chromium.new_profile() as profile:
         game(lambda: chromium.run_browser(site, profile))
 
 
 # The games mostly wait, so each has a browser of its own.
+games = [end_a_window_on_each_kind_of_change, color_a_rose_and_start_over]
 with concurrent.futures.ThreadPoolExecutor() as pool:
-    list(pool.map(play, [color_a_rose_and_start_over]))
+    list(pool.map(play, games))
