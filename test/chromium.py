@@ -77,7 +77,8 @@ class Tab:
 
     def open_window(self, slug):
         """Opens a window, with no saved work."""
-        self.call("Storage.clearDataForOrigin", origin=self.site, storageTypes="local_storage")
+        self.visit("about:blank")  # An open page could still be copying its save to IndexedDB.
+        self.call("Storage.clearDataForOrigin", origin=self.site, storageTypes="all")
         self.resume_window(slug)
 
     def resume_window(self, slug):

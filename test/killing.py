@@ -93,12 +93,32 @@ def end_a_window_on_each_kind_of_change(start_browser):
             expect_back(tab, slug, work[slug])
 
 
+def play_on_from_an_earlier_version(start_browser):
+    """The old save reaches the disk, but not the record that it has been carried over."""
+    windows = {slug: {"placed": ["ruby"]} for slug in ["chapel-1", "chapel-2"]}
+    with start_browser() as tab:
+        tab.visit(f"{tab.site}/icon.svg")
+        tab.run("""save => localStorage.setItem("two-layers-of-glass", JSON.stringify(save))""",
+                {"windows": windows})
+        time.sleep(SAFE_AGE + 1)
+        expect_back(tab, "chapel-1", ["Front pane 1, ruby"])
+        press(tab, "Start over", "Clear the window", "Pearl", "#pane-1")
+        time.sleep(SAFE_AGE)
+
+    with start_browser() as tab:
+        expect_back(tab, "chapel-1", ["Front pane 2, pearl"])
+        expect_back(tab, "chapel-2", ["Front pane 1, ruby"])
+        expect_back(tab, "chapel-1", ["Front pane 2, pearl"])
+
+
 def play(game):
     with chromium.serve_site() as site, chromium.new_profile() as profile:
         game(lambda: chromium.run_browser(site, profile))
 
 
 # The games mostly wait, so each has a browser of its own.
-games = [end_a_window_on_each_kind_of_change, color_a_rose_and_start_over]
+games = [
+    end_a_window_on_each_kind_of_change, play_on_from_an_earlier_version, color_a_rose_and_start_over
+]
 with concurrent.futures.ThreadPoolExecutor() as pool:
     list(pool.map(play, games))

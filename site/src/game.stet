@@ -26,7 +26,16 @@ pub type Remark =
   | too_stuck_for_a_trial(panes: List<Size>)
   | refused_in_trial(Refusal)
 
-live saved = storage.slot("two-layers-of-glass", Progress {}, on.outside_change: catch_up())
+// Only this area outlasts a browser that's killed.
+live saved =
+  storage.slot("two-layers-of-glass", Progress {}, area: :unsent, on.outside_change: catch_up())
+
+// Earlier versions of the page saved here, and one may still be open in another tab.
+live old_save = storage.slot("two-layers-of-glass", Progress {})
+
+// The old save as it was when it was last carried over. It's in the old save's area, so that a
+// crash sets both back together.
+live carried = storage.slot("two-layers-of-glass.carried", Progress {})
 
 pub var id = starting_window()
 pub var design = Design(@id)
@@ -72,9 +81,23 @@ task make_room_for_trial {
   sheets.part_without_notes()
 }
 
+task follow_old_save {
+  restart on @old_save.value
+
+  carry_over()
+}
+
+fn carry_over() {
+  (before, after) = (copy @carried.value, copy @old_save.value)
+  if before == after { return }
+  @saved.change(it => it.take_changes(before, after))
+  if not @saved.has_failed { @carried.set(after) }
+  catch_up()
+}
+
 // The window in the address, or else the one that was played last.
 fn starting_window() -> WindowId {
-  slug = router.query("window") else @saved.value.latest
+  slug = router.query("window") else (@saved.found else @old_save.value).latest
   WindowId.from_slug(slug) else catalog.first
 }
 

@@ -370,7 +370,7 @@ fn check_game(plays: [Play], is_nearly_done: Bool) {
   var model = Model { cells: placed.map(glass => Cell { glass }) }, progress = Progress {}
   progress.windows["chapel-1"] = Work { placed }
   var tabs = [open_tab("/"), open_tab("/")]
-  tabs[0].store(:local, "two-layers-of-glass", json.encode(progress))
+  tabs[0].store(:unsent, "two-layers-of-glass", json.encode(progress))
   for play in plays {
     was_solved = model.is_solved()
     take_step(tabs[0], play, edit model)

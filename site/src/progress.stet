@@ -31,6 +31,20 @@ pub fn Progress.unfinished_after(self, id: WindowId) -> WindowId? {
   (all[at + 1..] + all[..at]).first_where(other => not @work_on(other).is_finished)
 }
 
+// Takes what has changed between two versions of another save, but for the windows that have
+// changed here too.
+pub fn Progress.take_changes(edit self, before: Progress, after: Progress) {
+  claim every slug: Text {
+    is_taken = after.windows.has(slug) and (old @windows).get(slug) == before.windows.get(slug)
+    @windows.get(slug) == if is_taken { after.windows.get(slug) } else { (old @windows).get(slug) }
+  }
+
+  if @latest == before.latest { @latest = after.latest }
+  for slug, work in after.windows {
+    if @windows.get(slug) == before.windows.get(slug) { @windows[slug] = work }
+  }
+}
+
 pub fn Work.of(board: Board) -> Work {
   claim result.is_finished == board.is_finished() and result.placed == board.placed
 

@@ -1,5 +1,5 @@
 import json
-import test_tabs { BrowserTab, css, open_tab, role, wait }
+import test_tabs { BrowserTab, css, open_blank_tab, open_tab, role, wait }
 import ./design { Design }
 import ./playing {
   are_apart, color, held, is_in_trial, message, outlined, pane, rose_steps, solve, step_numbers,
@@ -66,13 +66,13 @@ test "a tab on another window disturbs nothing" {
 test "saved work that breaks the rules is put right" {
   tab = open_tab("/")
   tab.store(
-    :local,
+    :unsent,
     key,
     `{"windows":{"chapel-1":{"placed":["ruby",null,"ruby"],"is_finished":true}}}`,
   )
   tab.reload()
   expect message(tab) == "1 of 15 panes colored." and tab.count(css(".sunlight")) == 0
-  tab.store(:local, key, "not JSON")
+  tab.store(:unsent, key, "not JSON")
   tab.reload()
   expect tab.count(css(".label .roundel")) == 0
 }
@@ -177,7 +177,7 @@ test "a trial in a tab that has missed another's move doesn't take that firm gla
   }
 
   if target == "Redo" { tab.click("Undo") }
-  tab.store(:local, key, `{"windows":{"chapel-1":{"placed":["ruby","pearl"]}}}`, is_heard: false)
+  tab.store(:unsent, key, `{"windows":{"chapel-1":{"placed":["ruby","pearl"]}}}`, is_heard: false)
   tab.click(target)
   expect message(tab) == "2 of 15 panes colored."
   tab.reload()
@@ -193,4 +193,62 @@ test "a trial goes on when nothing can be saved" {
   tab.click("Undo")
   tab.click("Keep it")
   expect held(tab) == ["Front pane 1, ruby", "Back pane 1, gold"]
+}
+
+// An earlier version of the page wrote this.
+const old_text = `{"latest":"chapel-1","windows":{"chapel-1":{"placed":["ruby",null,null,null,null,null,null,null,null,null,null,null,null,null,null],"notes":[[],["pearl"],[],[],[],[],[],[],[],[],[],[],[],[],[]],"is_finished":false,"trial":[{"pane":8,"glass":"gold"}]}}}`
+
+const old_work: List<Text> = [
+  "Front pane 1, ruby",
+  "Front pane 2, maybe pearl",
+  "Back pane 1, gold, step 1",
+]
+
+fn with_old_save(text: Str, is_full: Bool = false) -> BrowserTab {
+  tab = open_blank_tab()
+  tab.store(:local, key, text)
+  tab.set_storage_full(is_full)
+  tab.visit("/")
+  tab
+}
+
+test "an earlier version's work opens, and is kept beside new work" {
+  is_full = each(false, true)
+  tab = with_old_save(old_text, is_full)
+  expect held(tab) == old_work and are_apart(tab)
+  tab.set_storage_full(false)
+  visit_window(tab, "Chapel 1", "Chapel", "Chapel 2")
+  color(tab, 0, "Gold")
+  tab.reload()
+  expect held(tab) == ["Front pane 1, gold"]
+  visit_window(tab, "Chapel 2", "Chapel", "Chapel 1")
+  expect held(tab) == old_work
+}
+
+test "the page comes back to the window that an earlier version played last" {
+  expect with_old_save(`{"latest":"lancet-2"}`).is_visible("Lancet 2")
+}
+
+test "an earlier version's work doesn't come back once it's cleared, or the save is unreadable" {
+  tab = with_old_save(old_text)
+  if each(true, false) {
+    for button in ["Drop it", "Start over", "Clear the window"] { tab.click(button) }
+  } else {
+    tab.store(:unsent, key, "not JSON")
+  }
+
+  tab.reload()
+  expect held(tab) == []
+}
+
+test "a tab of an earlier version adds its moves, but not over work that it can't see" {
+  tab = with_old_save(`{"windows":{"chapel-1":{"placed":["ruby"]}}}`)
+  tab.store(:local, key, `{"windows":{"chapel-1":{"placed":["ruby","pearl"]}}}`)
+  expect held(tab) == ["Front pane 1, ruby", "Front pane 2, pearl"]
+  color(tab, 2, "Cobalt")
+  tab.store(:local, key, `{"windows":{"chapel-1":{},"chapel-2":{"placed":["gold"]}}}`)
+  tab.reload()
+  expect message(tab) == "3 of 15 panes colored."
+  visit_window(tab, "Chapel 1", "Chapel", "Chapel 2")
+  expect held(tab) == ["Front pane 1, gold"]
 }

@@ -51,12 +51,12 @@ test "Next skips the windows that are finished, until there are none" {
   }
 
   tab = open_tab("/")
-  tab.store(:local, "two-layers-of-glass", json.encode(progress))
+  tab.store(:unsent, "two-layers-of-glass", json.encode(progress))
   solve(tab)
   expect tab.is_visible("Next: Rose 5")
 
   progress.windows["rose-5"] = Work { is_finished: true }
-  tab.store(:local, "two-layers-of-glass", json.encode(progress))
+  tab.store(:unsent, "two-layers-of-glass", json.encode(progress))
   solve(tab)
   expect message(tab).ends_with("You've lit them all.")
 }

@@ -93,7 +93,7 @@ test "the numbers in a dead end's sentence are drawn on its panes, in the order 
   panes = play_up_to_a_long_dead_end(edit board) else panic("this window has such a dead end")
   progress.windows[id.slug()] = Work.of(board)
   tab = open_tab("/?window={id.slug()}")
-  tab.store(:local, "two-layers-of-glass", json.encode(progress))
+  tab.store(:unsent, "two-layers-of-glass", json.encode(progress))
   tab.click("Hint")
   tab.click("Explain")
 

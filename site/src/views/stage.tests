@@ -156,7 +156,7 @@ fn wordiest_board(id: WindowId) -> Board {
 fn resume(tab: BrowserTab, id: WindowId, work: Work) {
   var progress = Progress {}
   progress.windows[id.slug()] = work
-  tab.store(:local, "two-layers-of-glass", json.encode(progress))
+  tab.store(:unsent, "two-layers-of-glass", json.encode(progress))
   tab.visit("/?window={id.slug()}")
 }
 

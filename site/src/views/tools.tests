@@ -81,7 +81,7 @@ test "a yes clears nothing if this tab has missed another's move" {
   tab = asking_tab()
   var progress = Progress {}
   progress.windows["chapel-1"] = Work { placed: [:ruby, :pearl] }
-  tab.store(:local, "two-layers-of-glass", json.encode(progress), is_heard: false)
+  tab.store(:unsent, "two-layers-of-glass", json.encode(progress), is_heard: false)
   expect is_asking(tab) and message(tab) == "1 of 15 panes colored."
   tab.click("Clear the window")
   expect message(tab) == "2 of 15 panes colored."
