@@ -252,3 +252,44 @@ test "a tab of an earlier version adds its moves, but not over work that it can'
   visit_window(tab, "Chapel 1", "Chapel", "Chapel 2")
   expect held(tab) == ["Front pane 1, gold"]
 }
+
+fn miss_save(tab: BrowserTab, slug: Str, work: Work) {
+  var progress = json.decode<Progress>(tab.stored(:unsent, key) else "\{}")
+  progress.windows[slug] = work
+  tab.store(:unsent, key, json.encode(progress), is_heard: false)
+}
+
+test "a press in a tab that has missed another's move only brings it up to date" {
+  tab = open_tab("/")
+  miss_save(tab, "chapel-1", Work { placed: [:ruby, :pearl] })
+  color(tab, 2, "Cobalt")
+  for _ in 0..2 {
+    expect held(tab) == ["Front pane 1, ruby", "Front pane 2, pearl"]
+    expect message(tab) == "2 of 15 panes colored."
+    tab.reload()
+  }
+
+  color(tab, 2, "Cobalt")
+  expect message(tab) == "3 of 15 panes colored."
+}
+
+test "Next shows a window's newest work, and keeps it" {
+  tab = open_tab("/")
+  solve(tab)
+  miss_save(tab, "chapel-2", Work { placed: [:gold] })
+  tab.click("Next: Chapel 2")
+  expect held(tab) == ["Front pane 1, gold"]
+  tab.reload()
+  expect held(tab) == ["Front pane 1, gold"]
+}
+
+test "a move that was missed in another window costs no press, and isn't lost" {
+  tab = open_tab("/")
+  miss_save(tab, "chapel-2", Work { placed: [:gold] })
+  color(tab, 0, "Ruby")
+  expect held(tab) == ["Front pane 1, ruby"]
+  tab.reload()
+  expect held(tab) == ["Front pane 1, ruby"]
+  tab.visit("/?window=chapel-2")
+  expect held(tab) == ["Front pane 1, gold"]
+}
