@@ -18,6 +18,10 @@ const config = site.Config { base: "./" }
 // Start over clears nothing until the player has agreed.
 claim before game.clear_window() { dialog.confirm returned true }
 
+// A press saves the board only once it has found that this tab has missed no move.
+claim before game.save() { game.has_missed_a_move returned false }
+claim never uses Storage.set except [game.save, game.carry_over]
+
 view Page() {
   var is_choosing = false
   var is_reading = false

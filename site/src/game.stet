@@ -87,7 +87,7 @@ task follow_old_save {
   carry_over()
 }
 
-fn carry_over() {
+pub fn carry_over() {
   (before, after) = (copy @carried.value, copy @old_save.value)
   if before == after { return }
   @saved.change(it => it.take_changes(before, after))
@@ -127,7 +127,7 @@ fn catch_up() {
   show_change()
 }
 
-fn save() {
+pub fn save() {
   (slug, work) = (@id.slug(), Work.of(@board))
   @saved.change(it => {
     it.latest = slug
@@ -213,7 +213,7 @@ fn change_trial(make_change: fn(edit Board) fails Refusal) {
 
 // A tab that was frozen may not have heard of another's move yet. Its trial would then save the
 // old firm glass and notes over the new.
-fn has_missed_a_move() -> Bool {
+pub fn has_missed_a_move() -> Bool {
   seen = copy @board
   @saved.read_again()
   @board != seen

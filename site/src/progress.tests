@@ -293,3 +293,37 @@ test "a move that was missed in another window costs no press, and isn't lost" {
   tab.visit("/?window=chapel-2")
   expect held(tab) == ["Front pane 1, gold"]
 }
+
+// Each ends with a press that changes the window, or would if the window were as it's been saved.
+const presses: List<List<Text>> = [
+  ["3", "enter"], ["enter", "enter"], ["enter", "e", "enter"], ["enter", "delete"], ["delete"],
+  ["n", "enter"], ["n", "enter", "delete"], ["enter", "n", "enter"], ["n", "enter", "s", "delete"],
+  ["h", "h", "h"], ["3", "enter", "h", "h"], ["enter", "ctrl+z"],
+  ["enter", "ctrl+z", "ctrl+shift+z"], ["t"], ["3", "enter", "t"], ["t", "enter"],
+  ["t", "enter", "delete"],
+]
+
+test "whatever a press would have changed, it only shows the move that was missed" {
+  set_time_limit(2m)
+  (keys, tab) = (each(presses), open_tab("/"))
+  tab.focus(pane(0))
+  for key_name in keys[..keys.size - 1] { tab.press(key_name) }
+  miss_save(tab, "chapel-1", Work { placed: [none, :pearl, :cobalt] })
+  saved_text = tab.stored(:unsent, key)
+  tab.press(keys[keys.size - 1])
+  expect held(tab) == ["Front pane 2, pearl", "Front pane 3, cobalt"]
+  expect tab.stored(:unsent, key) == saved_text and tab.is_disabled("Undo")
+  if tab.attribute("Notes", "aria-pressed") == "true" { tab.click("Notes") }
+  expect message(tab) == "2 of 15 panes colored."
+}
+
+test "the gallery opens a window with its newest work, even the one that's open" {
+  (slug, title) = each(("chapel-1", css(".miniatures [aria-current]")), ("chapel-2", "Chapel 2"))
+  tab = open_tab("/")
+  tab.click("Chapel 1")
+  miss_save(tab, slug, Work { placed: [:gold] })
+  tab.click(title)
+  expect held(tab) == ["Front pane 1, gold"]
+  tab.reload()
+  expect held(tab) == ["Front pane 1, gold"]
+}
