@@ -20,7 +20,7 @@ claim before game.clear_window() { dialog.confirm returned true }
 
 // A press saves the board only once it has found that this tab has missed no move.
 claim before game.save() { game.has_missed_a_move returned false }
-claim never uses Storage.set except [game.save, game.carry_over]
+claim never uses Storage.set except [game.save, game.remember_window, game.carry_over]
 
 view Page() {
   var is_choosing = false

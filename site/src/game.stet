@@ -88,6 +88,8 @@ task follow_old_save {
 }
 
 pub fn carry_over() {
+  @carried.read_again()
+  @old_save.read_again()
   (before, after) = (copy @carried.value, copy @old_save.value)
   if before == after { return }
   @saved.change(it => it.take_changes(before, after))
@@ -102,6 +104,7 @@ fn starting_window() -> WindowId {
 }
 
 pub fn open(chosen: WindowId) {
+  read_saves_again()
   if chosen == @id { return }
   @id = chosen
   @design = Design(chosen)
@@ -109,7 +112,7 @@ pub fn open(chosen: WindowId) {
   @history.clear()
   @remark = none
   sheets.reset()
-  save()
+  remember_window()
 }
 
 pub fn work_on(window: WindowId) -> Work { @saved.value.work_on(window) }
@@ -127,12 +130,28 @@ fn catch_up() {
   show_change()
 }
 
+fn read_saves_again() {
+  @saved.read_again()
+  carry_over()
+}
+
+// A tab that was frozen may not have heard of another's move yet. A press that was meant for the
+// old board then only brings it up to date.
+pub fn has_missed_a_move() -> Bool {
+  seen = copy @board
+  read_saves_again()
+  @board != seen
+}
+
 pub fn save() {
   (slug, work) = (@id.slug(), Work.of(@board))
-  @saved.change(it => {
-    it.latest = slug
-    it.windows[slug] = work
-  })
+  @saved.change(it => it.windows[slug] = work)
+  remember_window()
+}
+
+pub fn remember_window() {
+  slug = @id.slug()
+  if @saved.value.latest != slug { @saved.change(it => it.latest = slug) }
 
   // A reload then stays on this window, whatever another tab has played since.
   router.replace("?window={slug}")
@@ -142,7 +161,7 @@ pub fn pick(chosen: Tool) { @tool = chosen }
 
 // Uses the tool that's in hand. A finished window is safe from a stray click.
 pub fn touch(pane: Size) {
-  if @is_finished { return }
+  if has_missed_a_move() or @is_finished { return }
   match @tool {
     :glass(glass) if sheets.is_noting => note(pane, glass)
     :glass(glass) if @shown.placed[pane] != glass => place(Move { pane, glass })
@@ -151,6 +170,7 @@ pub fn touch(pane: Size) {
 }
 
 pub fn erase(pane: Size) {
+  if has_missed_a_move() { return }
   if @is_in_trial {
     change_trial(it => it.erase_step(pane))
   } else if not @is_finished {
@@ -182,7 +202,7 @@ fn say(remark: Remark) {
 }
 
 pub fn open_trial() {
-  if @is_finished or @is_in_trial { return }
+  if has_missed_a_move() or @is_finished or @is_in_trial { return }
   (rules, placed) = (@board.puzzle.rules, @board.placed)
   patches: List<Size> = List.filled_by(rules.clues.size, index => index)
   crossed = patches.filter(index => @board.standing(rules.clues[index]) == :spoiled)
@@ -197,31 +217,32 @@ pub fn open_trial() {
   }
 }
 
-pub fn keep_trial() { change_trial(it => it.keep_trial()) }
+pub fn keep_trial() {
+  if not has_missed_a_move() { change_trial(it => it.keep_trial()) }
+}
 
-pub fn drop_trial() { change_trial(it => it.drop_trial()) }
+pub fn drop_trial() {
+  if not has_missed_a_move() { change_trial(it => it.drop_trial()) }
+}
 
 pub fn rule_out() {
+  if has_missed_a_move() { return }
   change_trial(it => it.rule_out())
   sheets.slide(true)
 }
 
 fn change_trial(make_change: fn(edit Board) fails Refusal) {
-  if has_missed_a_move() { return }
   change(it => make_change(edit it)) catch refusal { say(:refused_in_trial(refusal)) }
-}
-
-// A tab that was frozen may not have heard of another's move yet. Its trial would then save the
-// old firm glass and notes over the new.
-pub fn has_missed_a_move() -> Bool {
-  seen = copy @board
-  @saved.read_again()
-  @board != seen
 }
 
 // Each time that it's asked, the hint goes one stage further.
 pub fn ask_for_hint() {
-  if @is_in_trial { return }
+  if @hinted_pane is none {
+    point_out_hint()
+    return
+  }
+
+  if has_missed_a_move() { return }
   match copy @remark {
     some(:nudge(:mistake(pane))) => erase(pane)
     some(:nudge(:step(step))) => {
@@ -229,18 +250,21 @@ pub fn ask_for_hint() {
       say(:explanation(step))
     }
     some(:explanation(step)) => place(step.move)
-    else => {
-      hint = hint_for(@board) else return
-      sheets.turn_to(@design.pattern.side_of(hint.pane()))
-      say(:nudge(hint))
-    }
+    else => {}
   }
+}
+
+fn point_out_hint() {
+  read_saves_again()
+  if @is_in_trial { return }
+  hint = hint_for(@board) else return
+  sheets.turn_to(@design.pattern.side_of(hint.pane()))
+  say(:nudge(hint))
 }
 
 pub action start_over() {
   skip if running
 
-  asked_about = copy @board
   is_agreed = await dialog.confirm(
     "Start {words.window_title(@id)} over?",
     detail: "This takes out all of its glass and your notes.",
@@ -249,11 +273,7 @@ pub action start_over() {
     is_destructive: true,
   )
 
-  if not is_agreed { return }
-
-  // A tab that was frozen may not have heard of another's move yet.
-  @saved.read_again()
-  if @board == asked_about { clear_window() }
+  if is_agreed and not has_missed_a_move() { clear_window() }
 }
 
 // This is one more change, so Undo takes it back.
@@ -265,12 +285,12 @@ fn change<E>(make_change: fn(edit Board) fails E) fails E {
 }
 
 pub fn step_back() {
-  if @is_in_trial and has_missed_a_move() { return }
+  if has_missed_a_move() { return }
   if @history.undo(edit @board) { after_change() }
 }
 
 pub fn step_forward() {
-  if @is_in_trial and has_missed_a_move() { return }
+  if has_missed_a_move() { return }
   if @history.redo(edit @board) { after_change() }
 }
 

@@ -1,5 +1,5 @@
 import json
-import test_tabs { BrowserTab, css, open_blank_tab, open_tab, role, wait }
+import test_tabs { BrowserTab, TabStorageArea, css, open_blank_tab, open_tab, role, wait }
 import ./design { Design }
 import ./playing {
   are_apart, color, held, is_in_trial, message, outlined, pane, rose_steps, solve, step_numbers,
@@ -326,4 +326,12 @@ test "the gallery opens a window with its newest work, even the one that's open"
   expect held(tab) == ["Front pane 1, gold"]
   tab.reload()
   expect held(tab) == ["Front pane 1, gold"]
+}
+
+test "a new hint goes by a move that was missed, even an earlier version's" {
+  tab = open_tab("/")
+  area: TabStorageArea = each(:unsent, :local)
+  tab.store(area, key, `{"windows":{"chapel-1":{"placed":["cobalt"]}}}`, is_heard: false)
+  tab.click("Hint")
+  expect message(tab) == "The outlined pane on the front sheet has the wrong glass."
 }
