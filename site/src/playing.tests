@@ -91,6 +91,27 @@ pub fn outlined(tab: BrowserTab) -> List<Int> {
   })
 }
 
+// Whether no other sheet lies over the pane.
+pub fn is_uncovered(tab: BrowserTab, number: Int) -> Bool {
+  are_apart(tab) or tab.count(css(".active #pane-{number}")) == 1
+}
+
+// Whether the pane is uncovered, and has the one outline that a message points at.
+pub fn is_pointed_out(tab: BrowserTab, number: Int) -> Bool {
+  is_uncovered(tab, number)
+    and tab.count(css(".hinted")) == 1
+    and tab.attribute(css(".glazing:has(#pane-{number}) .hinted"), "d")
+      == tab.attribute(pane(number), "d")
+}
+
+pub fn tab_forward_to(tab: BrowserTab, target: Str) {
+  for _ in 0..30 {
+    if not tab.is_focused(target) { tab.press("tab") }
+  }
+
+  expect tab.is_focused(target)
+}
+
 // In Rose 12, whose back starts at 17, these go in back panes 6, 1 and 4. Nothing then fits
 // pane 24.
 pub const rose_steps: List<(Int, Text)> = [(22, "Pearl"), (17, "Ruby"), (20, "Gold")]

@@ -4,7 +4,9 @@ import ../catalog { WindowId }
 import ../design { Design }
 import ../logic/board { Board }
 import ../logic/hint { hint_for }
-import ../playing { color, message, pane, solve, spoken, symbols_in }
+import ../playing {
+  color, is_pointed_out, is_uncovered, message, pane, solve, spoken, symbols_in, tab_forward_to,
+}
 import ../progress { Progress, Work }
 import ./shapes { points_in, shape }
 
@@ -161,4 +163,32 @@ test "every name in a hint is that of the pane that's outlined, or that has the 
 
     tab.click("Hint")
   }
+}
+
+test "each press of a hint turns back to its pane" {
+  tab = open_tab("/")
+  tab.resize(1280, 800)
+  for button in ["Hint", "Front", "Explain"] { tab.click(button) }
+  expect is_pointed_out(tab, 8) and tab.is_visible("Make it gold")
+  tab.click("Front")
+  expect is_uncovered(tab, 0) and not is_uncovered(tab, 8)
+  tab.click("Make it gold")
+  expect is_uncovered(tab, 8) and symbols_in(tab, 8) == ["star"]
+}
+
+test "tabbing to Explain turns back to the hint's pane" {
+  tab = open_tab("/")
+  for _ in 0..4 { tab.press("h") }
+  tab_forward_to(tab, "Explain")
+  expect is_pointed_out(tab, 0)
+  tab.press("enter")
+  expect is_pointed_out(tab, 0) and tab.is_visible("Make it ruby")
+}
+
+test "tabbing to Take it out turns back to the wrong pane" {
+  tab = open_tab("/")
+  color(tab, 0, "Cobalt")
+  tab.press("h")
+  tab_forward_to(tab, "Take it out")
+  expect is_pointed_out(tab, 0)
 }
