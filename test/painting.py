@@ -34,6 +34,7 @@ BLENDS = {
     "pearl + pearl": "f4f3f8",
 }
 UNGLAZED = {"empty": "4a5266"}
+CANDLE = "ffe2a3"
 
 
 def sketch_of(glass, mark):
@@ -224,10 +225,24 @@ def play_again_as_a_trial(tab, slug, device):
     check_both_sheets(tab, f"{slug} on a {device}, in a trial")
 
 
+def check_hint(tab, device):
+    """The first hint is about pane 8, whose outline has to show whichever sheet is on top."""
+    tab.open_window("chapel-1")
+    tab.click("Hint")
+    outline = panes_of(tab, ".back")[0].outline
+    for side in ["Back", "Front"]:
+        tab.click(side)
+        colors = Screen(tab).colors(".back", outline)
+        lit = [color for color in colors if math.dist(color, bytes.fromhex(CANDLE)) < 40]
+        seen = "an outline" if len(lit) > len(colors) / 3 else "no outline"
+        expect(f"a hint on a {device}, {side.lower()} on top", seen, "an outline")
+
+
 with chromium.open_tab() as tab:
     tab.resize(390, 800, 3)
     play(tab, "chapel-1", "phone")
     play_again_as_a_trial(tab, "chapel-1", "phone")
+    check_hint(tab, "phone")
     tab.resize(1280, 800, 2)
     play(tab, "rose-1", "laptop")
 

@@ -192,3 +192,30 @@ test "tabbing to Take it out turns back to the wrong pane" {
   tab_forward_to(tab, "Take it out")
   expect is_pointed_out(tab, 0)
 }
+
+type Press = hint_button | message_button | key
+
+// A wrong glass in front is taken out in two presses, and then a back pane is colored in three.
+test "whatever comes between a hint's presses, each one shows its pane" {
+  set_time_limit(2m)
+  (way, keys) = (each(Press.all), each("", "f", "s f s", "tab tab shift+tab", "n f s"))
+  tab = open_tab("/")
+  color(tab, 0, "Cobalt")
+  for (number, goes_on) in [(0, true), (0, false), (8, true), (8, true), (8, false)] {
+    for key in keys.words() { tab.press(key) }
+    if keys == "" {
+      tab.click(if number == 0 { "Back" } else { "Front" })
+    }
+
+    match way {
+      :key => tab.press("h")
+      :message_button if tab.count(css(".message button")) == 1 => tab.click(css(".message button"))
+      else => tab.click("Hint")
+    }
+
+    expect is_uncovered(tab, number) and is_pointed_out(tab, number) == goes_on
+    if way == :key { expect tab.is_focused(pane(number)) }
+  }
+
+  expect message(tab) == "1 of 15 panes colored."
+}

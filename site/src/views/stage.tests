@@ -8,6 +8,7 @@ import ../logic/glass { Glass }
 import ../logic/hint { hint_for }
 import ../playing {
   color, first_solution, message, pane, rose_steps, seen_objections, solve, symbols_in,
+  tab_forward_to,
 }
 import ../progress { Progress, Work }
 
@@ -475,5 +476,37 @@ test "Trial shares a row with Notes and Hint, and from 360 pixels up a phone nee
       box = tab.bounding_box(button)
       expect box.y < middle < box.y + box.height
     }
+  }
+}
+
+fn scroll_away_from(tab: BrowserTab, number: Int, screen: (Int, Int)) {
+  tab.scroll_by(css(".stage"), 0.0, if number < 8 { to_bottom } else { to_top })
+  wait(1s)
+  expect not is_on_screen(tab, pane(number), screen) or not is_in_sight(tab, pane(number))
+}
+
+fn check_pane(tab: BrowserTab, number: Int, screen: (Int, Int)) {
+  wait(1s)
+  expect is_on_screen(tab, pane(number), screen) and is_in_sight(tab, pane(number))
+}
+
+test "on the smallest screens, each press of a hint brings its pane back, as tabbing to its button does" {
+  set_time_limit(3m)
+  screen = each((320, 568), (568, 320))
+  (tab, button) = (phone(screen.0, screen.1), css(".message button"))
+  put(tab, 0, "Cobalt")
+  tab.press("s")
+  wait(1s)
+  for (number, goes_on) in [(0, true), (0, false), (8, true), (8, true), (8, false)] {
+    scroll_away_from(tab, number, screen)
+    tab.fire_event("Hint", "click")
+    check_pane(tab, number, screen)
+    if not goes_on { continue }
+
+    tab.focus("Undo")
+    scroll_away_from(tab, number, screen)
+    tab_forward_to(tab, button)
+    check_pane(tab, number, screen)
+    expect is_on_screen(tab, css(".message"), screen)
   }
 }
