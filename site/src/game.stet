@@ -46,6 +46,9 @@ pub var remark: Remark? = none
 // This tells a remark that's made again from one that's still showing.
 pub var remarks_made = 0
 
+// The pane that a hint's last press colored or emptied, until the next change.
+pub var settled_pane: Size? = none
+
 var history = undo.History<Board>.new()
 
 // The board in play is the one for the window that's drawn, and a hint is about the board as it is.
@@ -111,6 +114,7 @@ pub fn open(chosen: WindowId) {
   @board = saved_board()
   @history.clear()
   @remark = none
+  @settled_pane = none
   sheets.reset()
   remember_window()
 }
@@ -198,8 +202,16 @@ fn note(pane: Size, glass: Glass) {
 
 fn say(remark: Remark) {
   @remark = remark
+  show_remark()
+}
+
+// Turns to the sheet that the remark points at, and has the stage bring it into sight.
+pub fn show_remark() {
+  if @hinted_pane is some(pane) { uncover(pane) }
   @remarks_made += 1
 }
+
+fn uncover(pane: Size) { sheets.turn_to(@design.pattern.side_of(pane)) }
 
 pub fn open_trial() {
   if has_missed_a_move() or @is_finished or @is_in_trial { return }
@@ -237,29 +249,22 @@ fn change_trial(make_change: fn(edit Board) fails Refusal) {
 
 // Each time that it's asked, the hint goes one stage further.
 pub fn ask_for_hint() {
-  if @hinted_pane is none {
-    point_out_hint()
+  pane = @hinted_pane else {
+    read_saves_again()
+    if not @is_in_trial and hint_for(@board) is some(hint) { say(:nudge(hint)) }
     return
   }
 
   if has_missed_a_move() { return }
-  match copy @remark {
-    some(:nudge(:mistake(pane))) => erase(pane)
-    some(:nudge(:step(step))) => {
-      if not step.panes_mentioned().is_empty() { sheets.slide(true) }
-      say(:explanation(step))
-    }
-    some(:explanation(step)) => place(step.move)
-    else => {}
+  if copy @remark is some(:nudge(:step(step))) {
+    if not step.panes_mentioned().is_empty() { sheets.slide(true) }
+    say(:explanation(step))
+    return
   }
-}
 
-fn point_out_hint() {
-  read_saves_again()
-  if @is_in_trial { return }
-  hint = hint_for(@board) else return
-  sheets.turn_to(@design.pattern.side_of(hint.pane()))
-  say(:nudge(hint))
+  if copy @remark is some(:explanation(step)) { place(step.move) } else { erase(pane) }
+  uncover(pane)
+  if not @is_finished { @settled_pane = pane }
 }
 
 pub action start_over() {
@@ -302,6 +307,7 @@ fn after_change() {
 // This follows every change to the board, whichever tab made it.
 fn show_change() {
   @remark = none
+  @settled_pane = none
   if @is_finished { sheets.slide(false) }
   uncover_stuck_panes()
 }

@@ -80,6 +80,7 @@
 
 /* Hints */
 .hinted { fill: #ffe2a32e; stroke: var(--candle); stroke-width: 7; stroke-linejoin: round; animation: beckon 0.7s 4 alternate; }
+.hinted.beneath { stroke-dasharray: 18 9; }
 .tag rect { fill: var(--candle); stroke: var(--lead); stroke-width: 2; }
 .tag text { fill: var(--lead); font: 700 22px var(--font-sans); text-anchor: middle; }
 @keyframes beckon { to { fill: #ffe2a377; } }

@@ -3,6 +3,7 @@ import icons { Icon }
 import ../game
 import ../geometry/pattern { Side }
 import ../logic/hint { Hint, Step }
+import ../sheets
 import ../words
 import ./svg
 
@@ -57,8 +58,16 @@ pub view GoOn() {
     else => none
   }
 
+  // Tabbing here passes the other sheet, and turns to it. A pointer's press mustn't scroll the
+  // page, which could take the button from under it.
+  fn show_hint() {
+    if Window.find("#go-on:active", "id").is_empty() { game.show_remark() }
+  }
+
   if @label is some(label) {
-    <button class="small" on.click={game.ask_for_hint()}>{label}</button>
+    <button id="go-on" class="small" on.focus={show_hint()} on.click={game.ask_for_hint()}>
+      {label}
+    </button>
   }
 }
 
@@ -71,8 +80,16 @@ pub view HintMarks(side: Side) {
     []
   }
 
-  if game.hinted_pane is some(pane) and @pattern.side_of(pane) == side {
-    <path class="hinted" d={svg.path(@pattern.outline_of(pane))}/>
+  if game.hinted_pane is some(pane) {
+    // With the sheets together, only the top one's marks show.
+    own_side = @pattern.side_of(pane)
+    if side == if sheets.gap == 0 { sheets.top } else { own_side } {
+      <path
+        class="hinted"
+        class.beneath={side != own_side}
+        d={svg.path(@pattern.outline_of(pane))}
+      />
+    }
   }
   for i, pane in @mentioned if @pattern.side_of(pane) == side key pane {
     <g class="tag" data-pane={pane} transform={svg.moved_to(game.design.labels[pane])}>

@@ -7,6 +7,9 @@ import ./room { Gleam, Room, Sunlight }
 import ./sheet { Sheet }
 import ./textures { Textures }
 
+// A pane can't be scrolled to until the sheets have stopped gliding.
+const glide_time = 600ms
+
 pub view Stage() {
   task show_whole_window {
     restart on game.is_finished, game.id
@@ -23,10 +26,19 @@ pub view Stage() {
     Window.scroll_into_view("message")
     pane = game.hinted_pane else game.stuck_panes.first() else return
 
-    // This waits for the sheets to glide. Showing the pane can move the words, so they go last.
-    await sleep(600ms)
+    // Showing the pane can move the words, so they go last.
+    await sleep(glide_time)
     Window.scroll_into_view("pane-{pane}")
     Window.scroll_into_view("message")
+  }
+
+  task show_settled_pane {
+    run while game.remark is none
+    restart on game.settled_pane
+
+    pane = game.settled_pane else return
+    await sleep(glide_time)
+    Window.scroll_into_view("pane-{pane}")
   }
 
   <div

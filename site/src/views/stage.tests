@@ -1,6 +1,6 @@
 // These need a real layout, so they run in Chromium.
 import json
-import test_tabs { BoundingBox, BrowserTab, css, open_blank_tab, wait }
+import test_tabs { BoundingBox, BrowserTab, css, open_blank_tab, open_tab, wait }
 import ../catalog { WindowId }
 import ../design { Design }
 import ../logic/board { Board }
@@ -509,4 +509,23 @@ test "on the smallest screens, each press of a hint brings its pane back, as tab
     check_pane(tab, number, screen)
     expect is_on_screen(tab, css(".message"), screen)
   }
+}
+
+test "a hint that's partly off the screen stays still under the pointer that presses its button" {
+  (tab, id) = (open_tab("/"), WindowId { frame: :rose, number: 10 })
+  tab.resize(568, 320)
+  resume(tab, id, Work.of(wordiest_board(id)))
+  for _ in 0..2 { tab.press("h") }
+  wait(1s)
+  tab.scroll_by(css(".bench"), 0.0, -20.0)
+  wait(1s)
+  button = css(".message button")
+  tab.point_at(button, 10.0, 3.0)
+  expect not is_on_screen(tab, css(".message"), (568, 320))
+  before = tab.bounding_box(css(".message"))
+  tab.pointer_down()
+  wait(1s)
+  expect tab.is_focused(button) and tab.bounding_box(css(".message")) == before
+  tab.pointer_up()
+  expect message(tab).ends_with("panes colored.")
 }
