@@ -1,7 +1,7 @@
 import test_tabs { BrowserTab, css, open_tab, wait }
 import ../playing {
-  are_apart, color, held, is_in_trial, message, note, outlined, pane, rose_steps, solve, spoken,
-  step_numbers, symbols_in,
+  are_apart, color, held, is_in_trial, is_pointed_out, message, note, outlined, pane, rose_steps,
+  solve, spoken, step_numbers, symbols_in,
 }
 
 with test_tabs
@@ -192,4 +192,33 @@ test "the sheets part for a dead end that's on the one underneath" {
   tab.click("Together")
   color(tab, 0, "Gold")
   expect outlined(tab) == [8] and are_apart(tab)
+}
+
+const gold_is_out = "Gold is ruled out for the outlined pane."
+const caution = "That holds only if the glass you've put in is right."
+
+fn rule_gold_out(tab: BrowserTab, number: Int) {
+  tab.click("Trial")
+  color(tab, number, "Gold")
+  tab.click("Rule it out")
+}
+
+test "Rule it out says what it did, and outlines the pane, even one that's left blank" {
+  tab = open_tab("/")
+  note(tab, 0, ["Gold"])
+  rule_gold_out(tab, 0)
+  expect held(tab) == [] and message(tab) == gold_is_out and is_pointed_out(tab, 0)
+  expect spoken(tab) == "Gold is ruled out for the outlined pane (front pane 1) ."
+}
+
+test "Rule it out says that it relies on the firm glass, whether that's wrong or right" {
+  (firm, number, left) = each(("Ruby", 3, "cobalt"), ("Cobalt", 0, "ruby"))
+  tab = open_tab("/")
+  color(tab, 2, firm)
+  rule_gold_out(tab, number)
+  expect tab.name_of(pane(number)) == "Front pane {number + 1}, maybe {left}"
+  expect message(tab) == "{gold_is_out} {caution}" and is_pointed_out(tab, number)
+  tab.click("Undo")
+  expect message(tab).starts_with("Step 1 supposes gold. Dead end:")
+  expect not message(tab).contains("ruled out") and tab.count(css(".hinted")) == 0
 }
