@@ -2,7 +2,9 @@
 import json
 import random { Rng }
 import test_tabs { BrowserTab, css, open_tab }
-import ./playing { first_solution, is_in_trial, outlined, pane, symbols_in }
+import ./playing {
+  color, first_solution, is_in_trial, is_pointed_out, message, outlined, pane, symbols_in,
+}
 import ./words
 
 with test_tabs
@@ -305,6 +307,22 @@ fn answer_start_over(tab: BrowserTab, answer: Str) {
   tab.click(answer)
 }
 
+fn check_ruling_out(tab: BrowserTab, edit model: Model) {
+  number = model.cells.find_where(cell => cell.step == 1) else panic("a dead end has a first step")
+  glass = model.cells[number].glass else panic("a step has a glass")
+  tab.click("Rule it out")
+  model.rule_out()
+  var said = "{words.capitalized(glass.name)} is ruled out for the outlined pane."
+  if model.cells.any(cell => cell.glass is not none) {
+    said.add(" That holds only if the glass you've put in is right.")
+  }
+
+  expect message(tab) == said and is_pointed_out(tab, number)
+  expect tab.name_of(pane(number))
+    .lower_ascii()
+    .starts_with(tab.texts(css(".message .sr-only"))[0].replace("(", "").replace(")", ","))
+}
+
 fn take_step(tab: BrowserTab, play: Play, edit model: Model) {
   match play {
     :put(spot, glass) => {
@@ -357,10 +375,7 @@ fn take_step(tab: BrowserTab, play: Play, edit model: Model) {
       press(tab, "Drop it")
       model.change_to(without_steps_from(model.cells, 1))
     }
-    :rule_it_out => {
-      press(tab, "Rule it out")
-      model.rule_out()
-    }
+    :rule_it_out => if model.can_rule_out() { check_ruling_out(tab, edit model) }
   }
 }
 
@@ -480,4 +495,25 @@ test "a hint that's half given is dropped by an undo or a redo" {
 
 test "a hint that's half given is dropped by another tab's move" {
   check_game([:hint(2), :change_tabs, :put(:below, :gold), :change_tabs, :hint(3)], false)
+}
+
+test "whichever glass one step rules out, the page says so, with a caution for any firm glass" {
+  set_time_limit(2m)
+  (tab, firm) = (open_tab("/"), each([none, some(Glass.ruby), some(Glass.cobalt)]))
+  var start = Model { cells: List.filled(15, Cell {}) }, ruled_out = 0
+  if firm is some(glass) { take_step(tab, :put(:middle, glass), edit start) }
+  take_step(tab, :open_trial, edit start)
+  for number in 0..15 {
+    for glass in Glass.all {
+      var model = copy start
+      model.take_step(number, glass)
+      if not model.can_rule_out() { continue }
+      color(tab, number, words.capitalized(glass.name))
+      check_ruling_out(tab, edit model)
+      for _ in 0..2 { tab.click("Undo") }
+      ruled_out += 1
+    }
+  }
+
+  expect ruled_out > 3
 }

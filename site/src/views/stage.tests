@@ -529,3 +529,21 @@ test "a hint that's partly off the screen stays still under the pointer that pre
   tab.pointer_up()
   expect message(tab).ends_with("panes colored.")
 }
+
+test "on any screen, what Rule it out says comes wholly into sight, with its pane" {
+  set_time_limit(10m)
+  tab = phone()
+  tab.set_frame_rate(4)
+  put(tab, 2, "Cobalt")
+  tab.fire_event("Trial", "click")
+  for screen in screens {
+    resize(tab, screen)
+    for (number, glass, distance) in [(0, "Gold", to_bottom), (9, "Gold", to_top)] {
+      put(tab, number, glass)
+      tab.scroll_by(css(".stage"), 0.0, distance)
+      tab.fire_event("Rule it out", "click")
+      check_dead_end(tab, "{glass} is ruled out", number, screen)
+      for _ in 0..2 { tab.press("ctrl+z") }
+    }
+  }
+}

@@ -222,3 +222,21 @@ test "Rule it out says that it relies on the firm glass, whether that's wrong or
   expect message(tab).starts_with("Step 1 supposes gold. Dead end:")
   expect not message(tab).contains("ruled out") and tab.count(css(".hinted")) == 0
 }
+
+test "what Rule it out says stays until the next change or message" {
+  tab = open_tab("/")
+  note(tab, 0, ["Gold"])
+  rule_gold_out(tab, 0)
+
+  // There's nothing for Delete or the eraser to take.
+  for key in ["delete", "e", "enter", "right", "f", "s", "n", "n", "1", "ctrl+shift+z"] {
+    tab.press(key)
+    expect message(tab) == gold_is_out
+    expect tab.attribute(css(".hinted"), "d") == tab.attribute(pane(0), "d")
+  }
+
+  key = each("enter", "h", "t")
+  tab.press(key)
+  expect not message(tab).contains("ruled out")
+  expect if key == "h" { is_pointed_out(tab, 8) } else { tab.count(css(".hinted")) == 0 }
+}
