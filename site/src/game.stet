@@ -25,6 +25,7 @@ pub type Remark =
   | too_crossed_for_a_trial(patches: List<Size>)
   | too_stuck_for_a_trial(panes: List<Size>)
   | refused_in_trial(Refusal)
+  | ruled_out(Move)
 
 // Only this area outlasts a browser that's killed.
 live saved =
@@ -67,6 +68,12 @@ pub live hinted_pane: Size? = match @remark {
   some(:nudge(hint)) => hint.pane()
   some(:explanation(step)) => step.move.pane
   else => none
+}
+
+// The pane that the remark is about, and outlines.
+pub live remarked_pane: Size? = match @remark {
+  some(:ruled_out(move)) => move.pane
+  else => @hinted_pane
 }
 
 // The empty panes that are outlined, because nothing fits them.
@@ -207,7 +214,7 @@ fn say(remark: Remark) {
 
 // Turns to the sheet that the remark points at, and has the stage bring it into sight.
 pub fn show_remark() {
-  if @hinted_pane is some(pane) { uncover(pane) }
+  if @remarked_pane is some(pane) { uncover(pane) }
   @remarks_made += 1
 }
 
@@ -239,8 +246,10 @@ pub fn drop_trial() {
 
 pub fn rule_out() {
   if has_missed_a_move() { return }
+  move = @board.trial?.disproved() else return
   change_trial(it => it.rule_out())
   sheets.slide(true)
+  say(:ruled_out(move))
 }
 
 fn change_trial(make_change: fn(edit Board) fails Refusal) {
@@ -285,7 +294,11 @@ pub action start_over() {
 pub fn clear_window() { change(it => it = Board(it.puzzle)) }
 
 fn change<E>(make_change: fn(edit Board) fails E) fails E {
+  before = copy @board
   @history.change(edit @board, it => make_change(edit it))
+
+  // What Rule it out said can't be asked for again, so a press that changes nothing leaves it.
+  if @board == before and @remark is some(:ruled_out(_)) { return }
   after_change()
 }
 

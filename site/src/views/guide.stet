@@ -22,6 +22,7 @@ pub view Message() {
       some(:refused_in_trial(refusal)) => <p class="refusal">
         {words.refusal(refusal, game.board.puzzle.rules)}
       </p>
+      some(:ruled_out(move)) => <trials.RuledOut move={move}/>
       none if game.board.trial is some(open) => <trials.LastStep trial={open}/>
       none if game.is_finished => <Finale/>
       none => <p>{advice()}</p>

@@ -71,7 +71,7 @@ pub view GoOn() {
   }
 }
 
-// Outlines the pane that a hint is about, and numbers the others that it mentions.
+// Outlines the pane that a hint or Rule it out is about, and numbers the others that a hint mentions.
 pub view HintMarks(side: Side) {
   live pattern = game.design.pattern
   live mentioned: List<Size> = if game.remark is some(:explanation(step)) {
@@ -80,7 +80,7 @@ pub view HintMarks(side: Side) {
     []
   }
 
-  if game.hinted_pane is some(pane) {
+  if game.remarked_pane is some(pane) {
     // With the sheets together, only the top one's marks show.
     own_side = @pattern.side_of(pane)
     if side == if sheets.gap == 0 { sheets.top } else { own_side } {

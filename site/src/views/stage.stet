@@ -18,13 +18,13 @@ pub view Stage() {
     if game.is_finished { Window.scroll_into_view("message") }
   }
 
-  // On a phone, the message may be out of sight, and so may a hint's pane or a dead end's.
+  // On a phone, the message may be out of sight, and so may the pane that it's about.
   task show_remark {
     run while game.remark is not none or game.is_in_trial
     restart on game.remarks_made, game.board.trial, sheets.is_apart, viewport.width
 
     Window.scroll_into_view("message")
-    pane = game.hinted_pane else game.stuck_panes.first() else return
+    pane = game.remarked_pane else game.stuck_panes.first() else return
 
     // Showing the pane can move the words, so they go last.
     await sleep(glide_time)

@@ -3,6 +3,7 @@ import icons { Icon }
 import ../game
 import ../geometry/pattern { Side }
 import ../keys
+import ../logic/rules { Move }
 import ../logic/trial { Trial }
 import ../words
 import ./hints { SpokenName }
@@ -80,6 +81,16 @@ pub view DeadEnd(trial: Trial) {
   </p>
 }
 
+// The caution doesn't depend on whether the glass is right, which would give the answer away.
+pub view RuledOut(move: Move) {
+  <p>
+    "{words.capitalized(move.glass.name)} is ruled out for the outlined pane"
+    <SpokenName pane={move.pane}/>
+    "."
+    if game.board.colored_count() > 0 { " That holds only if the glass you've put in is right." }
+  </p>
+}
+
 pub view Endings(trial: Trial) {
   <div class="endings">
     <button
@@ -102,7 +113,7 @@ pub view Endings(trial: Trial) {
       "Drop it"
     </button>
     if trial.disproved() is some(move) {
-      // The focus brings the pane's new notes into sight, and has a screen reader say them.
+      // The focus has a screen reader say the pane's new notes.
       <button
         class="small primary"
         on.click={
