@@ -1,7 +1,7 @@
 // A glass clears its neighbors' notes. In the first window, pane 0 shares an edge with 2 and 3,
 // pane 1 with 2 and 4, and pane 8 with 9, 10 and 11.
 import test_tabs { BrowserTab, css, open_tab }
-import ./playing { are_apart, color, held, note, pane, symbols_in }
+import ./playing { are_apart, color, held, message, note, pane, symbols_in }
 
 with test_tabs
 
@@ -144,4 +144,26 @@ test "keeping a trial clears nothing for firm glass, or for a step that was chan
   tab.click("Keep it")
   expect held(tab)
     == ["Front pane 1, ruby", "Front pane 4, maybe ruby or gold", "Front pane 8, pearl"]
+}
+
+test "Erase and Delete leave notes alone while the sheets are together, and say why" {
+  tab = open_tab("/")
+  note(tab, 2, ["Ruby", "Gold"])
+  tab.click("Together")
+  color(tab, 2, "Cobalt")
+  color(tab, 2, "Erase")
+  noted: List<Text> = ["Front pane 3, maybe ruby or gold"]
+  expect held(tab) == noted and message(tab).starts_with("Pick a glass")
+  for is_by_key in [false, true] {
+    if is_by_key { tab.press_in(pane(2), "delete") } else { tab.click(pane(2)) }
+    expect held(tab) == noted
+    expect message(tab) == "This pane has notes. Slide the sheets apart to erase them."
+  }
+
+  tab.click("Undo")
+  expect held(tab) == ["Front pane 3, cobalt"]
+  for button in ["Redo", "Apart"] { tab.click(button) }
+  expect symbols_in(tab, 2) == ["heart", "star"]
+  tab.click(pane(2))
+  expect held(tab) == []
 }
