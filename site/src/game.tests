@@ -54,6 +54,8 @@ type Play =
   | start_over
   | think_again
   | slide_apart
+  | slide_together
+  | delete(Spot)
   | reload
   | change_tabs
   | open_trial
@@ -199,9 +201,10 @@ fn Model.note(edit self, spot: Spot, glass: Glass) {
   @set(spot.pane, cell)
 }
 
-fn Model.rub_out(edit self, spot: Spot) {
+fn Model.rub_out(edit self, spot: Spot, are_notes_drawn: Bool) {
   cell = copy @cells[spot.pane]
   if not @is_in_trial {
+    if cell.glass is none and not are_notes_drawn { return }
     @set(spot.pane, if cell.glass is none { Cell {} } else { Cell { notes: cell.notes } })
   } else if cell.step is some(step) {
     @change_to(without_steps_from(@cells, step), is_in_trial: true)
@@ -337,8 +340,12 @@ fn take_step(tab: BrowserTab, play: Play, edit model: Model) {
       model.note(spot, glass)
     }
     :rub_out(spot) => {
+      model.rub_out(spot, are_notes_drawn: not symbols_in(tab, spot.pane).is_empty())
       use_tool(tab, "erase", spot)
-      model.rub_out(spot)
+    }
+    :delete(spot) => {
+      model.rub_out(spot, are_notes_drawn: not symbols_in(tab, spot.pane).is_empty())
+      tab.press_in(pane(spot.pane), "delete")
     }
     :hint(presses) => for _ in 0..presses {
       press(tab, "Hint")
@@ -358,6 +365,7 @@ fn take_step(tab: BrowserTab, play: Play, edit model: Model) {
     }
     :think_again => answer_start_over(tab, "Keep my work")
     :slide_apart => tab.click("Apart")
+    :slide_together => tab.click("Together")
     :reload => {
       tab.reload()
       model.trail = Trail {}
@@ -443,6 +451,24 @@ test "two tabs agree with the model through trials, whatever is played" {
   set_time_limit(5m)
   var rng = random.new(each(0..4)), plays: List<Play> = [:note(:left, :gold), :open_trial]
   for _ in 0..40 { plays.push(random_play_with_trials(edit rng)) }
+  check_game(plays, false)
+}
+
+fn random_play_with_erasing(edit rng: Rng) -> Play {
+  spot = Spot.all[rng.below(4)]
+  match rng.below(10) {
+    0 | 1 => :rub_out(spot)
+    2 | 3 => :delete(spot)
+    4 | 5 => :slide_together
+    6 => :note(spot, Glass.all[rng.below(4)])
+    else => random_play_with_trials(edit rng)
+  }
+}
+
+test "erasing takes no note that isn't drawn, whatever is played" {
+  set_time_limit(5m)
+  var rng = random.new(each(0..3)), plays = Spot.all.map(spot => Play.note(spot, :pearl))
+  for _ in 0..30 { plays.push(random_play_with_erasing(edit rng)) }
   check_game(plays, false)
 }
 
