@@ -20,6 +20,7 @@ pub type Tool = glass(Glass) | eraser
 pub type Remark =
   | refused(Move)
   | no_room_for_notes
+  | hidden_notes
   | nudge(Hint)
   | explanation(Step)
   | too_crossed_for_a_trial(patches: List<Size>)
@@ -185,7 +186,7 @@ pub fn erase(pane: Size) {
   if @is_in_trial {
     change_trial(it => it.erase_step(pane))
   } else if not @is_finished {
-    change(it => it.erase(pane))
+    change(it => it.erase(pane, are_notes_shown: sheets.is_apart)) catch _ { say(:hidden_notes) }
   }
 }
 

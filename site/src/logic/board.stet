@@ -96,17 +96,26 @@ fn Board.clear_notes_beside(edit self, moves: [Move]) {
   })
 }
 
-// Takes the glass out of a pane, which uncovers its notes. If it has no glass, the notes go.
-pub fn Board.erase(edit self, pane: Size) {
+pub type HiddenNotes {}
+
+// Takes the glass out of a pane, which uncovers its notes. If it has no glass, the notes go, but
+// only if the player can see them.
+pub fn Board.erase(edit self, pane: Size, are_notes_shown: Bool) {
   require pane < @placed.size and @trial is none
+  spec is_empty = (old @placed)[pane] is none
   claim @placed[pane] is none and @puzzle == old @puzzle
-  claim if (old @placed)[pane] is none { @notes[pane].is_empty() } else { @notes == old @notes }
+  claim if is_empty and are_notes_shown { @notes[pane].is_empty() } else { @notes == old @notes }
+  claim fails == (is_empty and not @notes[pane].is_empty())
   claim every other in 0..@placed.size {
     other == pane
       or (@placed[other] == (old @placed)[other] and @notes[other] == (old @notes)[other])
   }
 
-  if @placed[pane] is none { @notes[pane] = [] }
+  if @placed[pane] is none and not @notes[pane].is_empty() {
+    if not are_notes_shown { fail HiddenNotes {} }
+    @notes[pane] = []
+  }
+
   @placed[pane] = none
 }
 

@@ -29,13 +29,14 @@ test "a clue is open, then made or spoiled" {
   expect board.standing(green) == :made
 }
 
-test "notes last under a glass, until the pane is erased a second time" {
+test "notes last under a glass, until the pane is erased a second time, with them in sight" {
   var board = small_board()
   for glass in [Glass.pearl, Glass.gold, Glass.ruby, Glass.gold] { board.toggle_note(1, glass) }
   board.place(Move { pane: 1, glass: :gold })
-  board.erase(1)
+  board.erase(1, are_notes_shown: each(true, false))
+  expect board.erase(1, are_notes_shown: false) fails HiddenNotes {}
   expect board.notes[1] == [:ruby, :pearl] and not board.is_untouched()
-  board.erase(1)
+  board.erase(1, are_notes_shown: true)
   expect board.is_untouched()
 }
 

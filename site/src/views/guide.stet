@@ -15,6 +15,7 @@ pub view Message() {
       some(:no_room_for_notes) => <p>
         "Notes go on empty panes. Erase this one first, or turn Notes off."
       </p>
+      some(:hidden_notes) => <p>"This pane has notes. Slide the sheets apart to erase them."</p>
       some(:nudge(hint)) => <Nudge hint={hint}/>
       some(:explanation(step)) => <Explanation step={step}/>
       some(:too_crossed_for_a_trial(patches)) => <trials.TooCrossed patches={patches}/>
