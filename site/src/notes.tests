@@ -167,3 +167,16 @@ test "Erase and Delete leave notes alone while the sheets are together, and say 
   tab.click(pane(2))
   expect held(tab) == []
 }
+
+test "advice about notes isn't colored as an alarm, as other refusals are" {
+  tab = open_tab("/")
+  note(tab, 2, ["Gold"])
+  tab.click("Together")
+  color(tab, 2, "Erase")
+  expect message(tab).starts_with("This pane has notes.") and tab.count(css(".refusal")) == 0
+  color(tab, 0, "Ruby")
+  note(tab, 0, ["Gold"])
+  expect message(tab).starts_with("Notes go on empty panes.") and tab.count(css(".refusal")) == 0
+  color(tab, 2, "Ruby")
+  expect message(tab).starts_with("That pane shares") and tab.count(css(".refusal")) == 1
+}

@@ -38,6 +38,14 @@ test "the page comes back to the window that was played last" {
   expect tab.is_visible("Lancet 2") and symbols_in(tab, 0) == ["heart"]
 }
 
+test "erasing nothing, or trying a glass beside its match, still counts as playing a window" {
+  tab = open_tab("/")
+  color(tab, 0, "Ruby")
+  open_tab("/?window=lancet-2").click(pane(0))
+  color(tab, 2, each("Erase", "Ruby"))
+  expect held(tab) == ["Front pane 1, ruby"] and open_tab("/").is_visible("Chapel 1")
+}
+
 test "two tabs on one window share their work, and neither can undo the other's" {
   (one, other) = (open_tab("/"), open_tab("/"))
   color(one, 0, "Ruby")

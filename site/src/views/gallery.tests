@@ -1,6 +1,6 @@
 import json
 import test_tabs { css, open_tab, role, wait }
-import ../playing { color, message, pane, solve, symbols_in }
+import ../playing { are_apart, color, message, pane, solve, symbols_in }
 import ../progress { Progress, Work }
 
 with test_tabs
@@ -59,4 +59,12 @@ test "Next skips the windows that are finished, until there are none" {
   tab.store(:unsent, "two-layers-of-glass", json.encode(progress))
   solve(tab)
   expect message(tab).ends_with("You've lit them all.")
+}
+
+test "another window opens afresh, with the same glass in hand" {
+  tab = open_tab("/")
+  color(tab, 2, "Pearl")
+  for button in ["Notes", "Cobalt", "Hint", "Chapel 1", "Chapel 2"] { tab.click(button) }
+  expect tab.texts(css("[aria-pressed=true]")) == ["Together", "Cobalt", "Front"]
+  expect not are_apart(tab) and tab.count(css(".hinted")) == 0 and tab.is_disabled("Undo")
 }

@@ -5,7 +5,8 @@ import ../design { Design }
 import ../logic/board { Board }
 import ../logic/hint { hint_for }
 import ../playing {
-  color, is_pointed_out, is_uncovered, message, pane, solve, spoken, symbols_in, tab_forward_to,
+  are_apart, color, held, is_pointed_out, is_uncovered, message, note, pane, solve, spoken,
+  symbols_in, tab_forward_to,
 }
 import ../progress { Progress, Work }
 import ./shapes { points_in, shape }
@@ -218,4 +219,46 @@ test "whatever comes between a hint's presses, each one shows its pane" {
   }
 
   expect message(tab) == "1 of 15 panes colored."
+}
+
+test "erasing an empty pane puts a hint away, and is no change for Undo" {
+  tab = open_tab("/")
+  color(tab, 8, "Gold")
+  tab.click("Hint")
+  expect is_pointed_out(tab, 0)
+  color(tab, 2, "Erase")
+  expect tab.count(css(".hinted")) == 0 and message(tab) == "1 of 15 panes colored."
+  tab.click("Hint")
+  expect message(tab) == "The outlined pane on the front sheet can be worked out now."
+  tab.click("Undo")
+  expect held(tab) == [] and tab.is_disabled("Undo")
+}
+
+test "a hint's outline shows dashed through the other sheet, until the two are apart" {
+  tab = open_tab("/")
+  for button in ["Hint", "Front"] { tab.click(button) }
+  expect tab.count(css(".hinted")) == 1
+  expect tab.attribute(css(".front .hinted.beneath"), "d") == tab.attribute(pane(8), "d")
+  tab.click("Apart")
+  expect is_pointed_out(tab, 8) and tab.count(css(".beneath")) == 0
+}
+
+test "Take it out leaves the sheets together, and keeps the notes under the glass" {
+  tab = open_tab("/")
+  note(tab, 0, ["Gold"])
+  tab.click("Together")
+  color(tab, 0, "Cobalt")
+  for button in ["Hint", "Take it out"] { tab.click(button) }
+  expect not are_apart(tab) and message(tab).starts_with("Pick a glass, then a pane.")
+  tab.click("Apart")
+  expect symbols_in(tab, 0) == ["star"] and held(tab) == ["Front pane 1, maybe gold"]
+}
+
+test "a hint that finishes the window turns to its sheet, and leaves the focus where it was" {
+  tab = open_tab("/")
+  solve(tab, 14)
+  for button in ["Hint", "Explain"] { tab.click(button) }
+  tab.press_in(pane(0), "h")
+  expect message(tab).starts_with("The sun comes through.")
+  expect is_uncovered(tab, 14) and tab.is_focused(pane(0))
 }

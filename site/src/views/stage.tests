@@ -547,3 +547,14 @@ test "on any screen, what Rule it out says comes wholly into sight, with its pan
     }
   }
 }
+
+test "once a hint has colored its pane, sliding the sheets doesn't scroll back to it" {
+  set_time_limit(2m)
+  screen = (320, 568)
+  tab = phone(screen.0, screen.1)
+  for _ in 0..3 { tab.fire_event("Hint", "click") }
+  check_pane(tab, 8, screen)
+  tab.fire_event("Apart", "click")
+  wait(2s)
+  expect not is_in_sight(tab, pane(8))
+}

@@ -240,3 +240,49 @@ test "what Rule it out says stays until the next change or message" {
   expect not message(tab).contains("ruled out")
   expect if key == "h" { is_pointed_out(tab, 8) } else { tab.count(css(".hinted")) == 0 }
 }
+
+test "Trial names each patch that's crossed, and leaves the sheets together" {
+  tab = open_tab("/")
+  for (number, glass) in [(0, "Cobalt"), (5, "Ruby"), (6, "Gold")] { color(tab, number, glass) }
+  tab.click("Trial")
+  expect message(tab) == "No trial can open while patches A, D, E are crossed."
+  expect not are_apart(tab)
+  color(tab, 6, "Erase")
+  tab.click("Trial")
+  expect message(tab) == "No trial can open while patches A, D are crossed."
+}
+
+test "a refused step lights one edge, where a refused glass lights them all" {
+  tab = open_tab("/")
+  for number in [0, 4] { color(tab, number, "Ruby") }
+  tab.click("Trial")
+  color(tab, 2, "Ruby")
+  expect message(tab) == "Ruby doesn't fit that pane: it shares an edge with a ruby pane."
+  expect tab.count(css(".clash")) == 1
+  tab.click("Drop it")
+  color(tab, 2, "Ruby")
+  expect message(tab) == "That pane shares an edge with a ruby one, so it can't be ruby too."
+  expect tab.count(css(".clash")) == 2
+}
+
+test "a trial refuses to erase notes that are hidden, and leaves the sheets together" {
+  tab = open_tab("/")
+  note(tab, 2, ["Gold"])
+  for button in ["Trial", "Together"] { tab.click(button) }
+  color(tab, 2, "Erase")
+  expect message(tab) == "Your notes can't be changed during a trial."
+  expect held(tab) == ["Front pane 3, maybe gold"] and not are_apart(tab)
+}
+
+test "another tab and a reload get Rule it out's note, but not its words or its outline" {
+  (one, other) = (open_tab("/"), open_tab("/"))
+  rule_gold_out(one, 0)
+  expect message(one) == gold_is_out
+  one.reload()
+  for tab in [one, other] {
+    expect held(tab) == ["Front pane 1, maybe ruby"] and tab.count(css(".hinted")) == 0
+    expect message(tab).starts_with("Pick a glass, then a pane.")
+  }
+
+  expect not are_apart(one)
+}
