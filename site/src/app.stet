@@ -4,6 +4,7 @@ import widgets/dialog
 import widgets/tooltips
 import ./game
 import ./keys
+import ./saves
 import ./views/gallery { Gallery }
 import ./views/guide
 import ./views/help { Help }
@@ -19,8 +20,8 @@ const config = site.Config { base: "./" }
 claim before game.clear_window() { dialog.confirm returned true }
 
 // A press saves the board only once it has found that this tab has missed no move.
-claim before game.save() { game.has_missed_a_move returned false }
-claim never uses Storage.set except [game.save, game.remember_window, game.carry_over]
+claim before saves.save() { saves.catch_up returned :nothing_missed }
+claim never uses Storage.set except [saves.save, saves.remember_window, saves.carry_over]
 
 view Page() {
   var is_choosing = false

@@ -1,6 +1,4 @@
 // The window that's being played, and all that the player can do to it.
-import router
-import storage
 import extra/undo
 import widgets/dialog
 import ./catalog { WindowId }
@@ -10,7 +8,7 @@ import ./logic/glass { Glass }
 import ./logic/hint { Hint, Step, hint_for }
 import ./logic/rules { Move }
 import ./logic/trial { Refusal }
-import ./progress { Progress, Work }
+import ./saves
 import ./sheets
 import ./words
 
@@ -28,18 +26,7 @@ pub type Remark =
   | refused_in_trial(Refusal)
   | ruled_out(Move)
 
-// Only this area outlasts a browser that's killed.
-live saved =
-  storage.slot("two-layers-of-glass", Progress {}, area: :unsent, on.outside_change: catch_up())
-
-// Earlier versions of the page saved here, and one may still be open in another tab.
-live old_save = storage.slot("two-layers-of-glass", Progress {})
-
-// The old save as it was when it was last carried over. It's in the old save's area, so that a
-// crash sets both back together.
-live carried = storage.slot("two-layers-of-glass.carried", Progress {})
-
-pub var id = starting_window()
+pub var id = saves.starting_window()
 pub var design = Design(@id)
 pub var board = saved_board()
 pub var tool = Tool.glass(:ruby)
@@ -61,7 +48,6 @@ tested claim if @remark is some(:explanation(step)) { hint_for(@board) == some(:
 pub live shown = @board.as_shown()
 pub live is_in_trial = @board.trial is not none
 pub live is_finished = @board.is_finished()
-pub live next_window = @saved.value.unfinished_after(@id)
 pub live can_undo = @history.can_undo()
 pub live can_redo = @history.can_redo()
 
@@ -92,30 +78,8 @@ task make_room_for_trial {
   sheets.part_without_notes()
 }
 
-task follow_old_save {
-  restart on @old_save.value
-
-  carry_over()
-}
-
-pub fn carry_over() {
-  @carried.read_again()
-  @old_save.read_again()
-  (before, after) = (copy @carried.value, copy @old_save.value)
-  if before == after { return }
-  @saved.change(it => it.take_changes(before, after))
-  if not @saved.has_failed { @carried.set(after) }
-  catch_up()
-}
-
-// The window in the address, or else the one that was played last.
-fn starting_window() -> WindowId {
-  slug = router.query("window") else (@saved.found else @old_save.value).latest
-  WindowId.from_slug(slug) else catalog.first
-}
-
 pub fn open(chosen: WindowId) {
-  read_saves_again()
+  saves.catch_up()
   if chosen == @id { return }
   @id = chosen
   @design = Design(chosen)
@@ -124,16 +88,14 @@ pub fn open(chosen: WindowId) {
   @remark = none
   @settled_pane = none
   sheets.reset()
-  remember_window()
+  saves.remember_window()
 }
 
-pub fn work_on(window: WindowId) -> Work { @saved.value.work_on(window) }
+fn saved_board() -> Board { saves.work_on(@id).replayed(@design.puzzle) }
 
-fn saved_board() -> Board { work_on(@id).replayed(@design.puzzle) }
-
-// Another tab has saved. If it changed this window, an Undo here would erase its work, and so
-// would a yes to a question that was asked before.
-fn catch_up() {
+// Follows a save that this tab didn't make. If that changed this window, an Undo here would erase
+// its work, and so would a yes to a question that was asked before.
+pub fn load_newest_board() {
   newest = saved_board()
   if newest == @board { return }
   @board = newest
@@ -142,38 +104,11 @@ fn catch_up() {
   show_change()
 }
 
-fn read_saves_again() {
-  @saved.read_again()
-  carry_over()
-}
-
-// A tab that was frozen may not have heard of another's move yet. A press that was meant for the
-// old board then only brings it up to date.
-pub fn has_missed_a_move() -> Bool {
-  seen = copy @board
-  read_saves_again()
-  @board != seen
-}
-
-pub fn save() {
-  (slug, work) = (@id.slug(), Work.of(@board))
-  @saved.change(it => it.windows[slug] = work)
-  remember_window()
-}
-
-pub fn remember_window() {
-  slug = @id.slug()
-  if @saved.value.latest != slug { @saved.change(it => it.latest = slug) }
-
-  // A reload then stays on this window, whatever another tab has played since.
-  router.replace("?window={slug}")
-}
-
 pub fn pick(chosen: Tool) { @tool = chosen }
 
 // Uses the tool that's in hand. A finished window is safe from a stray click.
 pub fn touch(pane: Size) {
-  if has_missed_a_move() or @is_finished { return }
+  if saves.catch_up() == :missed_a_move or @is_finished { return }
   match @tool {
     :glass(glass) if sheets.is_noting => note(pane, glass)
     :glass(glass) if @shown.placed[pane] != glass => place(Move { pane, glass })
@@ -182,7 +117,7 @@ pub fn touch(pane: Size) {
 }
 
 pub fn erase(pane: Size) {
-  if has_missed_a_move() { return }
+  if saves.catch_up() == :missed_a_move { return }
   if @is_in_trial {
     change_trial(it => it.erase_step(pane))
   } else if not @is_finished {
@@ -222,7 +157,7 @@ pub fn show_remark() {
 fn uncover(pane: Size) { sheets.turn_to(@design.pattern.side_of(pane)) }
 
 pub fn open_trial() {
-  if has_missed_a_move() or @is_finished or @is_in_trial { return }
+  if saves.catch_up() == :missed_a_move or @is_finished or @is_in_trial { return }
   (rules, placed) = (@board.puzzle.rules, @board.placed)
   patches: List<Size> = List.filled_by(rules.clues.size, index => index)
   crossed = patches.filter(index => @board.standing(rules.clues[index]) == :spoiled)
@@ -238,15 +173,15 @@ pub fn open_trial() {
 }
 
 pub fn keep_trial() {
-  if not has_missed_a_move() { change_trial(it => it.keep_trial()) }
+  if saves.catch_up() == :nothing_missed { change_trial(it => it.keep_trial()) }
 }
 
 pub fn drop_trial() {
-  if not has_missed_a_move() { change_trial(it => it.drop_trial()) }
+  if saves.catch_up() == :nothing_missed { change_trial(it => it.drop_trial()) }
 }
 
 pub fn rule_out() {
-  if has_missed_a_move() { return }
+  if saves.catch_up() == :missed_a_move { return }
   move = @board.trial?.disproved() else return
   change_trial(it => it.rule_out())
   sheets.slide(true)
@@ -260,12 +195,12 @@ fn change_trial(make_change: fn(edit Board) fails Refusal) {
 // Each time that it's asked, the hint goes one stage further.
 pub fn ask_for_hint() {
   pane = @hinted_pane else {
-    read_saves_again()
+    saves.catch_up()
     if not @is_in_trial and hint_for(@board) is some(hint) { say(:nudge(hint)) }
     return
   }
 
-  if has_missed_a_move() { return }
+  if saves.catch_up() == :missed_a_move { return }
   if copy @remark is some(:nudge(:step(step))) {
     if not step.panes_mentioned().is_empty() { sheets.slide(true) }
     say(:explanation(step))
@@ -288,11 +223,11 @@ pub action start_over() {
     is_destructive: true,
   )
 
-  if is_agreed and not has_missed_a_move() { clear_window() }
+  if is_agreed and saves.catch_up() == :nothing_missed { clear_window() }
 }
 
 // This is one more change, so Undo takes it back.
-pub fn clear_window() { change(it => it = Board(it.puzzle)) }
+fn clear_window() { change(it => it = Board(it.puzzle)) }
 
 fn change<E>(make_change: fn(edit Board) fails E) fails E {
   before = copy @board
@@ -304,17 +239,17 @@ fn change<E>(make_change: fn(edit Board) fails E) fails E {
 }
 
 pub fn step_back() {
-  if has_missed_a_move() { return }
+  if saves.catch_up() == :missed_a_move { return }
   if @history.undo(edit @board) { after_change() }
 }
 
 pub fn step_forward() {
-  if has_missed_a_move() { return }
+  if saves.catch_up() == :missed_a_move { return }
   if @history.redo(edit @board) { after_change() }
 }
 
 fn after_change() {
-  save()
+  saves.save()
   show_change()
 }
 

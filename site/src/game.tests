@@ -5,6 +5,7 @@ import test_tabs { BrowserTab, css, open_tab }
 import ./playing {
   color, first_solution, is_in_trial, is_pointed_out, message, outlined, pane, symbols_in,
 }
+import ./progress { Progress, Work }
 import ./words
 
 with test_tabs

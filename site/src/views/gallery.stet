@@ -8,6 +8,7 @@ import ../geometry/frame { Frame }
 import ../geometry/overlap { overlaps_of }
 import ../geometry/pattern { Pattern }
 import ../logic/glass { Glass }
+import ../saves
 import ../words
 import ./light { Piece }
 import ./svg
@@ -21,7 +22,7 @@ table character(frame: Frame) -> Str {
 pub view Gallery(on.close) {
   var frame = game.id.frame
   live windows = catalog.windows_of(@frame)
-  live finished = @windows.count(id => game.work_on(id).is_finished)
+  live finished = @windows.count(id => saves.work_on(id).is_finished)
 
   <dialog.Dialog class="gallery" aria-label="Choose a window" on.close={on.close()}>
     <header class="row">
@@ -60,7 +61,7 @@ pub view Gallery(on.close) {
 
 view Miniature(id: WindowId, on.choose) {
   var pattern: Pattern? = none
-  live work = game.work_on(id)
+  live work = saves.work_on(id)
 
   // Cutting all of the patterns at once would hold up the dialog, so they take turns.
   task cut {

@@ -1,5 +1,6 @@
 // The words beside the window: what just happened, and what the patches ask for.
 import ../game
+import ../saves
 import ../sheets
 import ../words
 import ./hints { Explanation, GoOn, Nudge }
@@ -38,7 +39,7 @@ pub view Message() {
 
 view Finale() {
   <p class="finale"><b>"The sun comes through."</b>" Every pane and every blend is right."</p>
-  if game.next_window is some(next) {
+  if saves.next_window is some(next) {
     <button class="primary" on.click={game.open(next)}>"Next: {words.window_title(next)}"</button>
   } else {
     <p>"That was the last dark window. You've lit them all."</p>
