@@ -14,6 +14,17 @@ import ./words
 
 pub type Tool = glass(Glass) | eraser
 
+// What the player can ask of the board, apart from a hint and Start over.
+pub type Press =
+  | touch(pane: Size)
+  | erase(pane: Size)
+  | open_trial
+  | keep_trial
+  | drop_trial
+  | rule_out
+  | undo
+  | redo
+
 // What the page has to say about the last thing that the player did.
 pub type Remark =
   | refused(Move)
@@ -106,9 +117,24 @@ pub fn load_newest_board() {
 
 pub fn pick(chosen: Tool) { @tool = chosen }
 
+// A press that was meant for an older board only brings this tab up to date.
+pub fn press(pressed: Press) {
+  if saves.catch_up() == :missed_a_move { return }
+  match pressed {
+    :touch(pane) => touch(pane)
+    :erase(pane) => erase(pane)
+    :open_trial => open_trial()
+    :keep_trial => change_trial(it => it.keep_trial())
+    :drop_trial => change_trial(it => it.drop_trial())
+    :rule_out => rule_out()
+    :undo => if @history.undo(edit @board) { after_change() }
+    :redo => if @history.redo(edit @board) { after_change() }
+  }
+}
+
 // Uses the tool that's in hand. A finished window is safe from a stray click.
-pub fn touch(pane: Size) {
-  if saves.catch_up() == :missed_a_move or @is_finished { return }
+fn touch(pane: Size) {
+  if @is_finished { return }
   match @tool {
     :glass(glass) if sheets.is_noting => note(pane, glass)
     :glass(glass) if @shown.placed[pane] != glass => place(Move { pane, glass })
@@ -116,8 +142,7 @@ pub fn touch(pane: Size) {
   }
 }
 
-pub fn erase(pane: Size) {
-  if saves.catch_up() == :missed_a_move { return }
+fn erase(pane: Size) {
   if @is_in_trial {
     change_trial(it => it.erase_step(pane))
   } else if not @is_finished {
@@ -156,8 +181,8 @@ pub fn show_remark() {
 
 fn uncover(pane: Size) { sheets.turn_to(@design.pattern.side_of(pane)) }
 
-pub fn open_trial() {
-  if saves.catch_up() == :missed_a_move or @is_finished or @is_in_trial { return }
+fn open_trial() {
+  if @is_finished or @is_in_trial { return }
   (rules, placed) = (@board.puzzle.rules, @board.placed)
   patches: List<Size> = List.filled_by(rules.clues.size, index => index)
   crossed = patches.filter(index => @board.standing(rules.clues[index]) == :spoiled)
@@ -172,16 +197,7 @@ pub fn open_trial() {
   }
 }
 
-pub fn keep_trial() {
-  if saves.catch_up() == :nothing_missed { change_trial(it => it.keep_trial()) }
-}
-
-pub fn drop_trial() {
-  if saves.catch_up() == :nothing_missed { change_trial(it => it.drop_trial()) }
-}
-
-pub fn rule_out() {
-  if saves.catch_up() == :missed_a_move { return }
+fn rule_out() {
   move = @board.trial?.disproved() else return
   change_trial(it => it.rule_out())
   sheets.slide(true)
@@ -236,16 +252,6 @@ fn change<E>(make_change: fn(edit Board) fails E) fails E {
   // What Rule it out said can't be asked for again, so a press that changes nothing leaves it.
   if @board == before and @remark is some(:ruled_out(_)) { return }
   after_change()
-}
-
-pub fn step_back() {
-  if saves.catch_up() == :missed_a_move { return }
-  if @history.undo(edit @board) { after_change() }
-}
-
-pub fn step_forward() {
-  if saves.catch_up() == :missed_a_move { return }
-  if @history.redo(edit @board) { after_change() }
 }
 
 fn after_change() {

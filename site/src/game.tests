@@ -301,7 +301,7 @@ fn use_tool(tab: BrowserTab, tool: Str, spot: Spot, is_noting: Bool = false) {
   tab.fire_event(pane(spot.pane), "click")
 }
 
-fn press(tab: BrowserTab, button: Str) {
+fn click_if_offered(tab: BrowserTab, button: Str) {
   if tab.is_visible(button) and tab.is_enabled(button) { tab.click(button) }
 }
 
@@ -349,15 +349,15 @@ fn take_step(tab: BrowserTab, play: Play, edit model: Model) {
       tab.press_in(pane(spot.pane), "delete")
     }
     :hint(presses) => for _ in 0..presses {
-      press(tab, "Hint")
+      click_if_offered(tab, "Hint")
       model.follow_hint(tab)
     }
     :undo => {
-      press(tab, "Undo")
+      click_if_offered(tab, "Undo")
       model.undo()
     }
     :redo => {
-      press(tab, "Redo")
+      click_if_offered(tab, "Redo")
       model.redo()
     }
     :start_over => {
@@ -377,11 +377,11 @@ fn take_step(tab: BrowserTab, play: Play, edit model: Model) {
       model.open_trial()
     }
     :keep_it => {
-      press(tab, "Keep it")
+      click_if_offered(tab, "Keep it")
       if not model.is_at_dead_end() { model.change_to(made_firm(model.cells)) }
     }
     :drop_it => {
-      press(tab, "Drop it")
+      click_if_offered(tab, "Drop it")
       model.change_to(without_steps_from(model.cells, 1))
     }
     :rule_it_out => if model.can_rule_out() { check_ruling_out(tab, edit model) }

@@ -40,8 +40,8 @@ pub fn press(event: KeyEvent) {
       game.ask_for_hint()
       if (game.hinted_pane else game.settled_pane) is some(pane) { focus(pane) }
     }
-    :undo => game.step_back()
-    :redo => game.step_forward()
+    :undo => game.press(:undo)
+    :redo => game.press(:redo)
   }
 }
 
@@ -49,8 +49,8 @@ pub fn press(event: KeyEvent) {
 pub fn press_on(pane: Size, event: KeyEvent) {
   if event.alt or event.ctrl or event.meta { return }
   match event.key {
-    "Enter" | " " => if not event.repeat { game.touch(pane) }
-    "Delete" | "Backspace" => if not event.repeat { game.erase(pane) }
+    "Enter" | " " => if not event.repeat { game.press(:touch(pane)) }
+    "Delete" | "Backspace" => if not event.repeat { game.press(:erase(pane)) }
     "ArrowLeft" => move_from(pane, :left)
     "ArrowRight" => move_from(pane, :right)
     "ArrowUp" => move_from(pane, :up)
@@ -63,7 +63,7 @@ pub fn press_on(pane: Size, event: KeyEvent) {
 
 // Opening a trial disables buttons that may have the focus, so the keys go back to the window.
 pub fn open_trial(is_by_key: Bool) {
-  game.open_trial()
+  game.press(:open_trial)
   if is_by_key and game.is_in_trial { return_to_window() }
 }
 

@@ -82,7 +82,7 @@ view Pane(pane: Size, side: Side) {
     aria-label="{@name}, {words.contents(game.board, pane)}"
     aria-description={words.surroundings(game.design.pattern, game.board.puzzle.rules, pane)}
     tabindex={if keys.tab_stop(side) == pane { 0 } else { -1 }}
-    on.click={game.touch(pane)}
+    on.click={game.press(:touch(pane))}
     on.keydown={keys.press_on(pane, event)}
     on.focus={sheets.visit(pane, side)}
     on.blur={sheets.leave(pane)}

@@ -55,11 +55,11 @@ pub view NotesSwitch() {
 
 pub view Corrections() {
   <div class="corrections">
-    <button class="ghost" disabled={not game.can_undo} on.click={game.step_back()}>
+    <button class="ghost" disabled={not game.can_undo} on.click={game.press(:undo)}>
       <Icon name={icons.undo_2}/>
       <span class="word">"Undo"</span>
     </button>
-    <button class="ghost" disabled={not game.can_redo} on.click={game.step_forward()}>
+    <button class="ghost" disabled={not game.can_redo} on.click={game.press(:redo)}>
       <Icon name={icons.redo_2}/>
       <span class="word">"Redo"</span>
     </button>

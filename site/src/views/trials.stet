@@ -97,7 +97,7 @@ pub view Endings(trial: Trial) {
       class="small"
       disabled={trial.is_at_dead_end()}
       on.click={
-        game.keep_trial()
+        game.press(:keep_trial)
         hand_on_focus(event)
       }
     >
@@ -106,7 +106,7 @@ pub view Endings(trial: Trial) {
     <button
       class="small"
       on.click={
-        game.drop_trial()
+        game.press(:drop_trial)
         hand_on_focus(event)
       }
     >
@@ -117,7 +117,7 @@ pub view Endings(trial: Trial) {
       <button
         class="small primary"
         on.click={
-          game.rule_out()
+          game.press(:rule_out)
           keys.focus(move.pane)
         }
       >
