@@ -6,8 +6,8 @@ import ./design { Design }
 import ./logic/board { Board }
 import ./logic/glass { Glass }
 import ./logic/hint { Hint, Step, hint_for }
+import ./logic/refusal { Refusal }
 import ./logic/rules { Move }
-import ./logic/trial { Refusal }
 import ./saves
 import ./sheets
 import ./words
@@ -26,16 +26,7 @@ pub type Press =
   | redo
 
 // What the page has to say about the last thing that the player did.
-pub type Remark =
-  | refused(Move)
-  | no_room_for_notes
-  | hidden_notes
-  | nudge(Hint)
-  | explanation(Step)
-  | too_crossed_for_a_trial(patches: List<Size>)
-  | too_stuck_for_a_trial(panes: List<Size>)
-  | refused_in_trial(Refusal)
-  | ruled_out(Move)
+pub type Remark = refusal(Refusal) | nudge(Hint) | explanation(Step) | ruled_out(Move)
 
 pub var id = saves.starting_window()
 pub var design = Design(@id)
@@ -77,7 +68,7 @@ pub live remarked_pane: Size? = match @remark {
 // The empty panes that are outlined, because nothing fits them.
 pub live stuck_panes: List<Size> = match (@board.trial, @remark) {
   (some(open), _) => open.stuck_panes()
-  (_, some(:too_stuck_for_a_trial(panes))) => panes
+  (_, some(:refusal(:stuck_panes(panes)))) => panes
   else => []
 }
 
@@ -124,8 +115,8 @@ pub fn press(pressed: Press) {
     :touch(pane) => touch(pane)
     :erase(pane) => erase(pane)
     :open_trial => open_trial()
-    :keep_trial => change_trial(it => it.keep_trial())
-    :drop_trial => change_trial(it => it.drop_trial())
+    :keep_trial => change(it => it.keep_trial())
+    :drop_trial => change(it => it.drop_trial())
     :rule_out => rule_out()
     :undo => if @history.undo(edit @board) { after_change() }
     :redo => if @history.redo(edit @board) { after_change() }
@@ -136,7 +127,7 @@ pub fn press(pressed: Press) {
 fn touch(pane: Size) {
   if @is_finished { return }
   match @tool {
-    :glass(glass) if sheets.is_noting => note(pane, glass)
+    :glass(glass) if sheets.is_noting => attempt(it => it.note(pane, glass))
     :glass(glass) if @shown.placed[pane] != glass => place(Move { pane, glass })
     else => erase(pane)
   }
@@ -144,28 +135,14 @@ fn touch(pane: Size) {
 
 fn erase(pane: Size) {
   if @is_in_trial {
-    change_trial(it => it.erase_step(pane))
+    attempt(it => it.erase_step(pane))
   } else if not @is_finished {
-    change(it => it.erase(pane, are_notes_shown: sheets.is_apart)) catch _ { say(:hidden_notes) }
+    attempt(it => it.erase(pane, are_notes_shown: sheets.is_apart))
   }
 }
 
 fn place(move: Move) {
-  if @is_in_trial {
-    change_trial(it => it.take_step(move))
-    return
-  }
-
-  change(it => it.place(move))
-  if @board.placed[move.pane] != move.glass { say(:refused(move)) }
-}
-
-fn note(pane: Size, glass: Glass) {
-  if @board.placed[pane] is none {
-    change(it => it.toggle_note(pane, glass))
-  } else {
-    say(:no_room_for_notes)
-  }
+  if @is_in_trial { attempt(it => it.take_step(move)) } else { attempt(it => it.place(move)) }
 }
 
 fn say(remark: Remark) {
@@ -183,29 +160,15 @@ fn uncover(pane: Size) { sheets.turn_to(@design.pattern.side_of(pane)) }
 
 fn open_trial() {
   if @is_finished or @is_in_trial { return }
-  (rules, placed) = (@board.puzzle.rules, @board.placed)
-  patches: List<Size> = List.filled_by(rules.clues.size, index => index)
-  crossed = patches.filter(index => @board.standing(rules.clues[index]) == :spoiled)
-  stuck = trial.stuck_panes(rules, placed)
-  if not crossed.is_empty() {
-    say(:too_crossed_for_a_trial(crossed))
-  } else if not stuck.is_empty() {
-    say(:too_stuck_for_a_trial(stuck))
-    uncover_stuck_panes()
-  } else {
-    change_trial(it => it.open_trial())
-  }
+  attempt(it => it.open_trial())
+  uncover_stuck_panes()
 }
 
 fn rule_out() {
   move = @board.trial?.disproved() else return
-  change_trial(it => it.rule_out())
+  change(it => it.rule_out())
   sheets.slide(true)
   say(:ruled_out(move))
-}
-
-fn change_trial(make_change: fn(edit Board) fails Refusal) {
-  change(it => make_change(edit it)) catch refusal { say(:refused_in_trial(refusal)) }
 }
 
 // Each time that it's asked, the hint goes one stage further.
@@ -245,13 +208,24 @@ pub action start_over() {
 // This is one more change, so Undo takes it back.
 fn clear_window() { change(it => it = Board(it.puzzle)) }
 
+// Makes a change that the board may refuse, and if it does, says why.
+fn attempt(make_change: fn(edit Board) fails Refusal) {
+  change(it => make_change(edit it)) catch refusal {
+    // Of the refusals, only a clash counts as playing the window.
+    if refusal is :clash(_) { after_idle_press() }
+    say(:refusal(refusal))
+  }
+}
+
 fn change<E>(make_change: fn(edit Board) fails E) fails E {
   before = copy @board
   @history.change(edit @board, it => make_change(edit it))
+  if @board == before { after_idle_press() } else { after_change() }
+}
 
-  // What Rule it out said can't be asked for again, so a press that changes nothing leaves it.
-  if @board == before and @remark is some(:ruled_out(_)) { return }
-  after_change()
+// What Rule it out said can't be asked for again, so a press that changes nothing leaves it.
+fn after_idle_press() {
+  if @remark is not some(:ruled_out(_)) { after_change() }
 }
 
 fn after_change() {

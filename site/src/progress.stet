@@ -88,7 +88,9 @@ pub fn Work.replayed(self, puzzle: Puzzle) -> Board {
       every glass: Glass { not notes.has(glass) }
     }
 
-    if @placed.get(pane) is some(some(glass)) { board.place(Move { pane, glass }) }
+    // A glass that's refused is left out.
+    some(some(glass)) = @placed.get(pane) else continue
+    board.place(Move { pane, glass }) catch _ { continue }
   }
 
   // The notes come after all of the glass, which would otherwise clear some that were saved.
@@ -105,7 +107,7 @@ pub fn Work.replayed(self, puzzle: Puzzle) -> Board {
     }
   }
 
-  if @trial is some(steps) { board.open_trial(steps) }
+  if @trial is some(steps) { board.resume_trial(steps) }
   board
 }
 

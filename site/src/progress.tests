@@ -110,7 +110,8 @@ test "a saved note of a neighbor's glass comes back, whichever pane is first" {
 test "a trial is saved with its steps in order, even if it has none" {
   var board = first_board(`{"placed":["ruby"]}`)
   steps = [Move { pane: 8, glass: :gold }, Move { pane: 1, glass: :pearl }]
-  expect board.open_trial(steps[..each(0..=2)])
+  board.resume_trial(steps[..each(0..=2)])
+  expect board.trial is not none
   var progress = Progress {}
   progress.windows["chapel-1"] = Work.of(board)
   read_back = json.decode<Progress>(json.encode(progress))

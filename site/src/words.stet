@@ -6,7 +6,6 @@ import ./logic/glass { Blend, Glass }
 import ./logic/hint { Step }
 import ./logic/rules { Obstacle, Rules }
 import ./logic/solver { Reason }
-import ./logic/trial { Refusal }
 
 pub fn capitalized(text: Str) -> Text { text[..1].upper_ascii() + text[1..] }
 
@@ -84,24 +83,12 @@ fn because(glass: Glass, reason: Reason, rules: Rules) -> List<Phrase> {
   }
 }
 
-fn objection(glass: Glass, obstacle: Obstacle, rules: Rules) -> Text {
+pub fn objection(glass: Glass, obstacle: Obstacle, rules: Rules) -> Text {
   match obstacle {
     :neighbor(_) => "it shares an edge with a {glass.name} pane"
     :clue(index) if rules.clues[index].blend.has(glass) =>
       "patch {patch_letter(index)} gets its {glass.name} from the other sheet"
     :clue(index) => "patch {patch_letter(index)} is {recipe(rules.clues[index].blend)}"
-  }
-}
-
-pub fn refusal(refused: Refusal, rules: Rules) -> Text {
-  match refused {
-    :firm_glass => "That glass is firm, so it can't be changed during a trial."
-    :notes => "Your notes can't be changed during a trial."
-    :dead_end => "Erase, change or undo a step before you take another."
-    :blocked(move, obstacle) => {
-      why = objection(move.glass, obstacle, rules)
-      "{capitalized(move.glass.name)} doesn't fit that pane: {why}."
-    }
   }
 }
 

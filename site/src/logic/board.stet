@@ -1,9 +1,10 @@
 // A puzzle in play, with the glass and the notes that have been put in it.
 import ./glass { Glass, mix }
 import ./puzzle { Puzzle }
+import ./refusal { Refusal }
 import ./rules { Clue, Coloring, Move }
 import ./solver
-import ./trial { Refusal, Trial }
+import ./trial { Trial }
 
 pub type Board {
   pub readonly puzzle: Puzzle,
@@ -42,20 +43,20 @@ pub fn Board.clashes(self, move: Move) -> List<Size> {
   @puzzle.rules.neighbors[move.pane].filter(other => @placed[other] == move.glass)
 }
 
-// The glass goes from its neighbors' notes. Returns false, and changes nothing, if a neighbor has
-// the same glass.
-pub fn Board.place(edit self, move: Move) -> ignorable Bool {
+// The glass goes from its neighbors' notes. It's refused if a neighbor has the same glass.
+pub fn Board.place(edit self, move: Move) {
   require move.pane < @placed.size and @trial is none
   spec neighbors = old @puzzle.rules.neighbors[move.pane]
-  claim result == every other in neighbors { (old @placed)[other] != move.glass }
-  claim if result { @placed[move.pane] == move.glass } else { identical(self, old self) }
+  claim succeeds == every other in neighbors { (old @placed)[other] != move.glass }
+  claim if succeeds { @placed[move.pane] == move.glass } else { identical(self, old self) }
+  claim if fails refusal { refusal == :clash(move) }
   claim every pane in 0..@placed.size { pane == move.pane or @placed[pane] == (old @placed)[pane] }
   claim @puzzle == old @puzzle and @trial is none
 
   // That glass goes from the neighbors' notes, and no other note comes or goes.
   claim every pane, notes in old @notes {
     every glass: Glass {
-      is_cleared = result and glass == move.glass and neighbors.has(pane)
+      is_cleared = succeeds and glass == move.glass and neighbors.has(pane)
       @notes[pane].has(glass) == (notes.has(glass) and not is_cleared)
     }
   }
@@ -68,14 +69,13 @@ pub fn Board.place(edit self, move: Move) -> ignorable Bool {
   }
 
   // The right glass is only ever refused because a wrong one is next to it.
-  claim if not result and move.glass == @puzzle.solution[move.pane] {
+  claim if fails and move.glass == @puzzle.solution[move.pane] {
     any other in neighbors { @is_wrong(other) }
   }
 
-  if not @clashes(move).is_empty() { return false }
+  if not @clashes(move).is_empty() { fail Refusal.clash(move) }
   @placed[move.pane] = move.glass
   @clear_notes_beside([move])
-  true
 }
 
 fn Board.clear_notes_beside(edit self, moves: [Move]) {
@@ -96,8 +96,6 @@ fn Board.clear_notes_beside(edit self, moves: [Move]) {
   })
 }
 
-pub type HiddenNotes {}
-
 // Takes the glass out of a pane, which uncovers its notes. If it has no glass, the notes go, but
 // only if the player can see them.
 pub fn Board.erase(edit self, pane: Size, are_notes_shown: Bool) {
@@ -106,17 +104,28 @@ pub fn Board.erase(edit self, pane: Size, are_notes_shown: Bool) {
   claim @placed[pane] is none and @puzzle == old @puzzle
   claim if is_empty and are_notes_shown { @notes[pane].is_empty() } else { @notes == old @notes }
   claim fails == (is_empty and not @notes[pane].is_empty())
+  claim if fails refusal { refusal == :hidden_notes }
   claim every other in 0..@placed.size {
     other == pane
       or (@placed[other] == (old @placed)[other] and @notes[other] == (old @notes)[other])
   }
 
   if @placed[pane] is none and not @notes[pane].is_empty() {
-    if not are_notes_shown { fail HiddenNotes {} }
+    if not are_notes_shown { fail Refusal.hidden_notes }
     @notes[pane] = []
   }
 
   @placed[pane] = none
+}
+
+// The player can only change the notes of an empty pane, since a glass covers them.
+pub fn Board.note(edit self, pane: Size, glass: Glass) {
+  require pane < @placed.size and @trial is none
+  claim fails == (@placed[pane] is not none)
+  claim if fails { identical(self, old self) }
+
+  if @placed[pane] is not none { fail Refusal.no_room_for_notes }
+  @toggle_note(pane, glass)
 }
 
 pub fn Board.toggle_note(edit self, pane: Size, glass: Glass) {
@@ -151,28 +160,44 @@ spec fn Board.has_cleared_notes_since(self, before: Board) -> Bool {
   }
 }
 
-// A saved trial comes with its steps. Returns false, and changes nothing, if it can't be opened.
-pub fn Board.open_trial(edit self, steps: [Move] = []) -> ignorable Bool {
+// It's refused if a patch is crossed, or nothing fits some empty pane. A finished window has
+// nothing to suppose, and stays as it is.
+pub fn Board.open_trial(edit self) {
   require @trial is none
-  claim @has_the_work_of(old self) and result == (@trial is not none)
-  claim if @trial is some(open) { open.steps == steps }
-  claim result
-    == (Trial.of(@puzzle.rules, @placed, steps) is some(open) and open.placed().has(none))
-
-  // It's only refused to a player who has finished, or has a cross or an empty pane that nothing
-  // fits.
-  claim if steps.is_empty() {
-    result
-      == (not @is_finished()
-        and every clue in @puzzle.rules.clues { @standing(clue) != :spoiled }
-        and trial.stuck_panes(@puzzle.rules, @placed).is_empty())
-  }
+  spec before = old self
+  spec has_a_cross = any clue in before.puzzle.rules.clues { before.standing(clue) == :spoiled }
+  spec stuck = trial.stuck_panes(before.puzzle.rules, before.placed)
+  claim @has_the_work_of(old self)
+  claim fails == (has_a_cross or not stuck.is_empty())
+  claim (@trial is not none) == (succeeds and not @is_finished())
+  claim if @trial is some(open) { open.steps.is_empty() }
 
   proof the_rules_show_a_cross_and_the_end(self)
-  open = Trial.of(@puzzle.rules, @placed, steps) else return false
-  if not open.placed().has(none) { return false }
-  @trial = open
-  true
+  crossed = @crossed_patches()
+  if not crossed.is_empty() { fail Refusal.crossed_patches(crossed) }
+  panes = trial.stuck_panes(@puzzle.rules, @placed)
+  if not panes.is_empty() { fail Refusal.stuck_panes(panes) }
+  @resume_trial([])
+}
+
+// The indexes of their clues.
+fn Board.crossed_patches(self) -> List<Size> {
+  claim result.is_empty() == every clue in @puzzle.rules.clues { @standing(clue) != :spoiled }
+
+  indexes: List<Size> = List.filled_by(@puzzle.rules.clues.size, index => index)
+  indexes.filter(index => @standing(@puzzle.rules.clues[index]) == :spoiled)
+}
+
+// Opens a trial that has these steps already, unless they couldn't have been played.
+pub fn Board.resume_trial(edit self, steps: [Move]) {
+  require @trial is none
+  claim @has_the_work_of(old self)
+  claim if @trial is some(open) { open.steps == steps }
+  claim (@trial is not none)
+    == (Trial.of(@puzzle.rules, @placed, steps) is some(open) and open.placed().has(none))
+
+  open = Trial.of(@puzzle.rules, @placed, steps) else return
+  if open.placed().has(none) { @trial = open }
 }
 
 // Takes a new step, or changes an old one. A step that fills the window keeps the trial.
@@ -212,7 +237,7 @@ pub fn Board.erase_step(edit self, pane: Size) {
 
   var open = @trial else panic("a trial is open")
   if @placed[pane] is not none { fail Refusal.firm_glass }
-  if open.step_in(pane) is none and not @notes[pane].is_empty() { fail Refusal.notes }
+  if open.step_in(pane) is none and not @notes[pane].is_empty() { fail Refusal.notes_in_trial }
   open.erase(pane)
   @trial = open
 }

@@ -6,10 +6,11 @@ fn small_board() -> Board {
 
 test "a glass is refused beside its match, but not behind it" {
   var board = small_board()
-  expect board.place(Move { pane: 0, glass: :ruby })
-  expect not board.place(Move { pane: 1, glass: :ruby })
-  expect board.clashes(Move { pane: 1, glass: :ruby }) == [0]
-  expect board.place(Move { pane: 3, glass: :ruby })
+  board.place(Move { pane: 0, glass: :ruby })
+  beside = Move { pane: 1, glass: :ruby }
+  expect board.place(beside) fails Refusal.clash(beside)
+  expect board.clashes(beside) == [0]
+  board.place(Move { pane: 3, glass: :ruby })
   expect board.placed == [:ruby, none, none, :ruby, none, none]
 }
 
@@ -33,8 +34,9 @@ test "notes last under a glass, until the pane is erased a second time, with the
   var board = small_board()
   for glass in [Glass.pearl, Glass.gold, Glass.ruby, Glass.gold] { board.toggle_note(1, glass) }
   board.place(Move { pane: 1, glass: :gold })
+  expect board.note(1, :cobalt) fails Refusal.no_room_for_notes
   board.erase(1, are_notes_shown: each(true, false))
-  expect board.erase(1, are_notes_shown: false) fails HiddenNotes {}
+  expect board.erase(1, are_notes_shown: false) fails Refusal.hidden_notes
   expect board.notes[1] == [:ruby, :pearl] and not board.is_untouched()
   board.erase(1, are_notes_shown: true)
   expect board.is_untouched()
@@ -50,14 +52,23 @@ test "a board is finished by its last right glass, and not by being full" {
   expect board.is_finished()
 }
 
+test "a trial is refused for its crossed patches first, and then for a pane that nothing fits" {
+  var board = small_board()
+  board.place(Move { pane: 4, glass: :cobalt })
+  expect board.open_trial() fails Refusal.stuck_panes([2])
+  board.place(Move { pane: 3, glass: :pearl })
+  expect board.open_trial() fails Refusal.crossed_patches([0, 1])
+}
+
 test "a dropped trial leaves the firm glass and the notes as they were" {
   var board = small_board()
   board.place(Move { pane: 0, glass: :ruby })
   board.toggle_note(1, :pearl)
   before = copy board
-  expect board.open_trial()
+  board.open_trial()
+  expect board.trial is not none
   expect board.erase_step(0) fails Refusal.firm_glass
-  expect board.erase_step(1) fails Refusal.notes
+  expect board.erase_step(1) fails Refusal.notes_in_trial
   board.take_step(Move { pane: 1, glass: :gold })
   expect board.as_shown().placed[..2] == [:ruby, :gold] and board.placed == before.placed
   board.drop_trial()
@@ -72,12 +83,16 @@ test "a trial is kept by its last step, or when asked, but not at a dead end" {
   expect board.colored_count() == 0
   board.take_step(Move { pane: 4, glass: :gold })
   board.keep_trial()
-  expect board.colored_count() == 1 and board.open_trial()
+  expect board.colored_count() == 1
+  board.open_trial()
+  expect board.trial is not none
   for pane, glass in small_solution {
     if pane != 4 { board.take_step(Move { pane, glass }) }
   }
 
-  expect board.trial is none and board.is_finished() and not board.open_trial()
+  expect board.trial is none and board.is_finished()
+  board.open_trial()
+  expect board.trial is none
 }
 
 test "the step that fills the window clears notes for every step" {
@@ -107,7 +122,7 @@ test "ruling out narrows a pane's notes, or notes the other glasses that fit" {
   (before, after) = each(cases)
   var board = small_board()
   for glass in before { board.toggle_note(4, glass) }
-  board.open_trial([Move { pane: 4, glass: :cobalt }])
+  board.resume_trial([Move { pane: 4, glass: :cobalt }])
   board.rule_out()
   expect board.notes == [[], [], [], [], after, []] and board.trial is none
 }

@@ -1,6 +1,7 @@
 // A supposition, and the steps that follow from it. A trial is given the rules and the firm glass,
 // which are all that the player can see. It never gets the puzzle, which has the answer.
 import ./glass { Glass }
+import ./refusal { Refusal }
 import ./rules { Coloring, Move, Obstacle, Rules, blocks, completes, fits }
 import ./solver { options }
 
@@ -10,9 +11,6 @@ pub type Trial {
   pub readonly steps: List<Move>,
 }
   claim is_sound(@rules, @firm, @steps)
-
-// Why a trial won't make a change.
-pub type Refusal = firm_glass | notes | dead_end | blocked(Move, Obstacle)
 
 // The firm glass leaves a trial somewhere to go, and each step could be taken in its turn.
 spec fn is_sound(rules: Rules, firm: [Glass?], steps: [Move]) -> Bool {
@@ -135,9 +133,9 @@ pub fn Trial.refusal(self, move: Move) -> Refusal? {
   // The reason that's given is true.
   claim match result {
     some(:firm_glass) => @firm[move.pane] is not none
-    some(:notes) => false
     some(:dead_end) => @is_at_dead_end()
     some(:blocked(refused, obstacle)) => refused == move and blocks(obstacle, @rules, earlier, move)
+    some(_) => false
     none => true
   }
 

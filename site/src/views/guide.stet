@@ -4,26 +4,16 @@ import ../saves
 import ../sheets
 import ../words
 import ./hints { Explanation, GoOn, Nudge }
+import ./refusals { RefusalMessage }
 import ./symbols { Badge }
 import ./trials
 
 pub view Message() {
   <div id="message" class="message" role="status">
     match game.remark {
-      some(:refused(move)) => <p class="refusal">
-        "That pane shares an edge with a {move.glass.name} one, so it can't be {move.glass.name} too."
-      </p>
-      some(:no_room_for_notes) => <p>
-        "Notes go on empty panes. Erase this one first, or turn Notes off."
-      </p>
-      some(:hidden_notes) => <p>"This pane has notes. Slide the sheets apart to erase them."</p>
+      some(:refusal(refusal)) => <RefusalMessage refusal={refusal}/>
       some(:nudge(hint)) => <Nudge hint={hint}/>
       some(:explanation(step)) => <Explanation step={step}/>
-      some(:too_crossed_for_a_trial(patches)) => <trials.TooCrossed patches={patches}/>
-      some(:too_stuck_for_a_trial(panes)) => <trials.TooStuck panes={panes}/>
-      some(:refused_in_trial(refusal)) => <p class="refusal">
-        {words.refusal(refusal, game.board.puzzle.rules)}
-      </p>
       some(:ruled_out(move)) => <trials.RuledOut move={move}/>
       none if game.board.trial is some(open) => <trials.LastStep trial={open}/>
       none if game.is_finished => <Finale/>

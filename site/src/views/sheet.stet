@@ -3,10 +3,10 @@ import ../game
 import ../geometry/pattern { Side }
 import ../keys
 import ../logic/glass { Glass }
-import ../logic/rules { Move }
 import ../sheets
 import ../words
 import ./hints { HintMarks }
+import ./refusals { ClashMarks }
 import ./svg
 import ./symbols { Badge, Mark, Roundel, note_spot }
 import ./trials { StepTile, StuckMarks }
@@ -31,7 +31,7 @@ pub view Sheet(side: Side) {
       <path class="lead" d={@leads}/>
       <path class="rim" d={svg.path(game.id.frame.outline(rim_offset))}/>
       <g class="signs">
-        <Refusal side={side}/>
+        <ClashMarks side={side}/>
         <Shadow side={side}/>
         <StuckMarks side={side}/>
         for pane in @panes { <Label pane={pane}/> }
@@ -116,19 +116,4 @@ view ClueSign(index: Size) {
   <g class="clue {@standing.name}" transform={svg.moved_to(game.design.patches[index].room.center)}>
     <Badge blend={@clue.blend} letter={words.patch_letter(index)} standing={@standing}/>
   </g>
-}
-
-// Lights up each edge that a glass was just refused for.
-view Refusal(side: Side) {
-  (move, clashes): (Move, List<Size>) = match game.remark {
-    some(:refused(move)) => (move, game.board.clashes(move))
-    some(:refused_in_trial(:blocked(move, :neighbor(other)))) => (move, [other])
-    else => return
-  }
-
-  if game.design.pattern.side_of(move.pane) != side { return }
-  for other in clashes {
-    line = game.design.pattern.lead_between(move.pane, other) else continue
-    <polyline class="clash" points={svg.points(line)}/>
-  }
 }

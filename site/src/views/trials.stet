@@ -20,24 +20,7 @@ pub view TrialButton() {
   </button>
 }
 
-pub view TooCrossed(patches: [Size]) {
-  live letters = patches.map(index => words.patch_letter(index)).join(", ")
-
-  <p class="refusal">
-    "No trial can open while "
-    if patches.size == 1 {
-      "patch {@letters} is crossed."
-    } else {
-      "patches {@letters} are crossed."
-    }
-  </p>
-}
-
-pub view TooStuck(panes: [Size]) {
-  <p class="refusal">"No trial can open while " <NothingFits panes={panes}/></p>
-}
-
-view NothingFits(panes: [Size]) {
+pub view NothingFits(panes: [Size]) {
   live names = panes.map(pane => words.pane_name(game.design.pattern, pane)).join(", ")
 
   if panes.size == 1 {
