@@ -5,9 +5,10 @@ import ./catalog { WindowId }
 import ./design { Design }
 import ./logic/board { Board }
 import ./logic/glass { Glass }
-import ./logic/hint { Hint, Step, hint_for }
+import ./logic/hint { Step, hint_for }
 import ./logic/refusal { Refusal }
 import ./logic/rules { Move }
+import ./remark { Remark }
 import ./saves
 import ./sheets
 import ./words
@@ -25,9 +26,6 @@ pub type Press =
   | undo
   | redo
 
-// What the page has to say about the last thing that the player did.
-pub type Remark = refusal(Refusal) | nudge(Hint) | explanation(Step) | ruled_out(Move)
-
 pub var id = saves.starting_window()
 pub var design = Design(@id)
 pub var board = saved_board()
@@ -36,9 +34,6 @@ pub var remark: Remark? = none
 
 // This tells a remark that's made again from one that's still showing.
 pub var remarks_made = 0
-
-// The pane that a hint's last press colored or emptied, until the next change.
-pub var settled_pane: Size? = none
 
 var history = undo.History<Board>.new()
 
@@ -53,17 +48,7 @@ pub live is_finished = @board.is_finished()
 pub live can_undo = @history.can_undo()
 pub live can_redo = @history.can_redo()
 
-pub live hinted_pane: Size? = match @remark {
-  some(:nudge(hint)) => hint.pane()
-  some(:explanation(step)) => step.move.pane
-  else => none
-}
-
-// The pane that the remark is about, and outlines.
-pub live remarked_pane: Size? = match @remark {
-  some(:ruled_out(move)) => move.pane
-  else => @hinted_pane
-}
+pub live remarked_pane: Size? = @remark?.pane()
 
 // The empty panes that are outlined, because nothing fits them.
 pub live stuck_panes: List<Size> = match (@board.trial, @remark) {
@@ -88,7 +73,6 @@ pub fn open(chosen: WindowId) {
   @board = saved_board()
   @history.clear()
   @remark = none
-  @settled_pane = none
   sheets.reset()
   saves.remember_window()
 }
@@ -145,19 +129,6 @@ fn place(move: Move) {
   if @is_in_trial { attempt(it => it.take_step(move)) } else { attempt(it => it.place(move)) }
 }
 
-fn say(remark: Remark) {
-  @remark = remark
-  show_remark()
-}
-
-// Turns to the sheet that the remark points at, and has the stage bring it into sight.
-pub fn show_remark() {
-  if @remarked_pane is some(pane) { uncover(pane) }
-  @remarks_made += 1
-}
-
-fn uncover(pane: Size) { sheets.turn_to(@design.pattern.side_of(pane)) }
-
 fn open_trial() {
   if @is_finished or @is_in_trial { return }
   attempt(it => it.open_trial())
@@ -171,24 +142,36 @@ fn rule_out() {
   say(:ruled_out(move))
 }
 
-// Each time that it's asked, the hint goes one stage further.
+// Each press takes the hint one stage further. After a missed move, only a new hint goes ahead.
 pub fn ask_for_hint() {
-  pane = @hinted_pane else {
-    saves.catch_up()
-    if not @is_in_trial and hint_for(@board) is some(hint) { say(:nudge(hint)) }
-    return
+  showing = copy @remark
+  is_up_to_date = saves.catch_up() == :nothing_missed
+  match showing {
+    some(:nudge(:step(step))) => if is_up_to_date { explain(step) }
+    some(:nudge(:mistake(pane))) => if is_up_to_date { take_out(pane) }
+    some(:explanation(step)) => if is_up_to_date { put_in(step.move) }
+    else => nudge()
   }
+}
 
-  if saves.catch_up() == :missed_a_move { return }
-  if copy @remark is some(:nudge(:step(step))) {
-    if not step.panes_mentioned().is_empty() { sheets.slide(true) }
-    say(:explanation(step))
-    return
-  }
+fn nudge() {
+  if not @is_in_trial and hint_for(@board) is some(hint) { say(:nudge(hint)) }
+}
 
-  if copy @remark is some(:explanation(step)) { place(step.move) } else { erase(pane) }
-  uncover(pane)
-  if not @is_finished { @settled_pane = pane }
+fn explain(step: Step) {
+  if not step.panes_mentioned().is_empty() { sheets.slide(true) }
+  say(:explanation(step))
+}
+
+fn take_out(pane: Size) {
+  erase(pane)
+  say(:settled(pane))
+}
+
+// If this finishes the window, the stage shows all of it, and not just the pane.
+fn put_in(move: Move) {
+  place(move)
+  if @is_finished { uncover(move.pane) } else { say(:settled(move.pane)) }
 }
 
 pub action start_over() {
@@ -223,9 +206,9 @@ fn change<E>(make_change: fn(edit Board) fails E) fails E {
   if @board == before { after_idle_press() } else { after_change() }
 }
 
-// What Rule it out said can't be asked for again, so a press that changes nothing leaves it.
+// A press that changes nothing still saves, and puts the remark away, unless that's a lasting one.
 fn after_idle_press() {
-  if @remark is not some(:ruled_out(_)) { after_change() }
+  if @remark?.is_lasting() != true { after_change() }
 }
 
 fn after_change() {
@@ -236,10 +219,22 @@ fn after_change() {
 // This follows every change to the board, whichever tab made it.
 fn show_change() {
   @remark = none
-  @settled_pane = none
   if @is_finished { sheets.slide(false) }
   uncover_stuck_panes()
 }
+
+fn say(remark: Remark) {
+  @remark = remark
+  point_out_remark()
+}
+
+// Turns to the sheet that the remark points at, and has the stage bring it into sight.
+pub fn point_out_remark() {
+  if @remarked_pane is some(pane) { uncover(pane) }
+  @remarks_made += 1
+}
+
+fn uncover(pane: Size) { sheets.turn_to(@design.pattern.side_of(pane)) }
 
 // An outline on the sheet that's underneath can't be seen.
 fn uncover_stuck_panes() {

@@ -38,7 +38,7 @@ pub fn press(event: KeyEvent) {
     :trial => if not game.is_in_trial { open_trial(is_by_key: true) }
     :hint => {
       game.ask_for_hint()
-      if (game.hinted_pane else game.settled_pane) is some(pane) { focus(pane) }
+      if game.remarked_pane is some(pane) { focus(pane) }
     }
     :undo => game.press(:undo)
     :redo => game.press(:redo)

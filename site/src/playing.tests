@@ -99,8 +99,8 @@ pub fn is_uncovered(tab: BrowserTab, number: Int) -> Bool {
 // Whether the pane is uncovered, and has the one outline that a message points at.
 pub fn is_pointed_out(tab: BrowserTab, number: Int) -> Bool {
   is_uncovered(tab, number)
-    and tab.count(css(".hinted")) == 1
-    and tab.attribute(css(".glazing:has(#pane-{number}) .hinted"), "d")
+    and tab.count(css(".remarked")) == 1
+    and tab.attribute(css(".glazing:has(#pane-{number}) .remarked"), "d")
       == tab.attribute(pane(number), "d")
 }
 

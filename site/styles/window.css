@@ -78,9 +78,9 @@
 .clash { fill: none; stroke: var(--alarm); stroke-width: 8; stroke-linecap: round; animation: flare 0.3s 3 alternate; }
 @keyframes flare { from { stroke: #fff; stroke-width: 14; } }
 
-/* Hints */
-.hinted { fill: #ffe2a32e; stroke: var(--candle); stroke-width: 7; stroke-linejoin: round; animation: beckon 0.7s 4 alternate; }
-.hinted.beneath { stroke-dasharray: 18 9; }
+/* The pane that a message is about, and the numbers in a hint */
+.remarked { fill: #ffe2a32e; stroke: var(--candle); stroke-width: 7; stroke-linejoin: round; animation: beckon 0.7s 4 alternate; }
+.remarked.beneath { stroke-dasharray: 18 9; }
 .tag rect { fill: var(--candle); stroke: var(--lead); stroke-width: 2; }
 .tag text { fill: var(--lead); font: 700 22px var(--font-sans); text-anchor: middle; }
 @keyframes beckon { to { fill: #ffe2a377; } }

@@ -66,5 +66,5 @@ test "another window opens afresh, with the same glass in hand" {
   color(tab, 2, "Pearl")
   for button in ["Notes", "Cobalt", "Hint", "Chapel 1", "Chapel 2"] { tab.click(button) }
   expect tab.texts(css("[aria-pressed=true]")) == ["Together", "Cobalt", "Front"]
-  expect not are_apart(tab) and tab.count(css(".hinted")) == 0 and tab.is_disabled("Undo")
+  expect not are_apart(tab) and tab.count(css(".remarked")) == 0 and tab.is_disabled("Undo")
 }

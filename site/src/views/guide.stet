@@ -15,9 +15,9 @@ pub view Message() {
       some(:nudge(hint)) => <Nudge hint={hint}/>
       some(:explanation(step)) => <Explanation step={step}/>
       some(:ruled_out(move)) => <trials.RuledOut move={move}/>
-      none if game.board.trial is some(open) => <trials.LastStep trial={open}/>
-      none if game.is_finished => <Finale/>
-      none => <p>{advice()}</p>
+      _ if game.board.trial is some(open) => <trials.LastStep trial={open}/>
+      _ if game.is_finished => <Finale/>
+      none | some(:settled(_)) => <p>{advice()}</p>
     }
     <GoOn/>
     if game.board.trial is some(open) {

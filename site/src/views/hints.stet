@@ -3,7 +3,6 @@ import icons { Icon }
 import ../game
 import ../geometry/pattern { Side }
 import ../logic/hint { Hint, Step }
-import ../sheets
 import ../words
 import ./svg
 
@@ -61,7 +60,7 @@ pub view GoOn() {
   // Tabbing here passes the other sheet, and turns to it. A pointer's press mustn't scroll the
   // page, which could take the button from under it.
   fn show_hint() {
-    if Window.find("#go-on:active", "id").is_empty() { game.show_remark() }
+    if Window.find("#go-on:active", "id").is_empty() { game.point_out_remark() }
   }
 
   if @label is some(label) {
@@ -71,8 +70,8 @@ pub view GoOn() {
   }
 }
 
-// Outlines the pane that a hint or Rule it out is about, and numbers the others that a hint mentions.
-pub view HintMarks(side: Side) {
+// Numbers the other panes that an explanation mentions.
+pub view HintTags(side: Side) {
   live pattern = game.design.pattern
   live mentioned: List<Size> = if game.remark is some(:explanation(step)) {
     step.panes_mentioned()
@@ -80,17 +79,6 @@ pub view HintMarks(side: Side) {
     []
   }
 
-  if game.remarked_pane is some(pane) {
-    // With the sheets together, only the top one's marks show.
-    own_side = @pattern.side_of(pane)
-    if side == if sheets.gap == 0 { sheets.top } else { own_side } {
-      <path
-        class="hinted"
-        class.beneath={side != own_side}
-        d={svg.path(@pattern.outline_of(pane))}
-      />
-    }
-  }
   for i, pane in @mentioned if @pattern.side_of(pane) == side key pane {
     <g class="tag" data-pane={pane} transform={svg.moved_to(game.design.labels[pane])}>
       <rect x="-19" y="-19" width="38" height="38" rx="8"/>

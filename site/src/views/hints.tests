@@ -17,12 +17,12 @@ test "a hint points at a pane, then explains, and then colors it" {
   tab = open_tab("/")
   tab.click("Hint")
   expect message(tab) == "The outlined pane on the back sheet can be worked out now."
-  expect tab.attribute(css(".active .hinted"), "d") == tab.attribute(pane(8), "d")
+  expect tab.attribute(css(".active .remarked"), "d") == tab.attribute(pane(8), "d")
   tab.click("Explain")
   expect tab.texts(css(".message li"))
     == ["Not ruby: patch B is gold + pearl.", "Not cobalt or pearl: patch A is ruby + gold."]
   tab.click("Make it gold")
-  expect symbols_in(tab, 8) == ["star"] and tab.count(css(".hinted")) == 0
+  expect symbols_in(tab, 8) == ["star"] and tab.count(css(".remarked")) == 0
 }
 
 test "a hint builds on what the player has done" {
@@ -49,9 +49,9 @@ test "a hint finds a wrong glass that no rule has shown up yet" {
 test "a hint goes away when the window changes under it" {
   tab = open_tab("/")
   tab.click("Hint")
-  expect tab.count(css(".hinted")) == 1
+  expect tab.count(css(".remarked")) == 1
   color(tab, 2, "Cobalt")
-  expect tab.count(css(".hinted")) == 0
+  expect tab.count(css(".remarked")) == 0
 }
 
 test "a hint colors a pane even while Notes is on" {
@@ -144,7 +144,7 @@ fn check_names(tab: BrowserTab) {
 
   // The first name is that of the pane that the hint is about.
   end = said.find_where(word => word.to_int() is not none) else panic("no pane is named")
-  expect tab.attribute(css(".hinted"), "d") == tab.attribute(pane_called(said[end - 2..]), "d")
+  expect tab.attribute(css(".remarked"), "d") == tab.attribute(pane_called(said[end - 2..]), "d")
   for i, word in said {
     if not word.starts_with("#") { continue }
     spot = points_in(tab, css(".{said[i + 1]} .tag", text: word), "transform")[0]
@@ -227,7 +227,7 @@ test "erasing an empty pane puts a hint away, and is no change for Undo" {
   tab.click("Hint")
   expect is_pointed_out(tab, 0)
   color(tab, 2, "Erase")
-  expect tab.count(css(".hinted")) == 0 and message(tab) == "1 of 15 panes colored."
+  expect tab.count(css(".remarked")) == 0 and message(tab) == "1 of 15 panes colored."
   tab.click("Hint")
   expect message(tab) == "The outlined pane on the front sheet can be worked out now."
   tab.click("Undo")
@@ -237,8 +237,8 @@ test "erasing an empty pane puts a hint away, and is no change for Undo" {
 test "a hint's outline shows dashed through the other sheet, until the two are apart" {
   tab = open_tab("/")
   for button in ["Hint", "Front"] { tab.click(button) }
-  expect tab.count(css(".hinted")) == 1
-  expect tab.attribute(css(".front .hinted.beneath"), "d") == tab.attribute(pane(8), "d")
+  expect tab.count(css(".remarked")) == 1
+  expect tab.attribute(css(".front .remarked.beneath"), "d") == tab.attribute(pane(8), "d")
   tab.click("Apart")
   expect is_pointed_out(tab, 8) and tab.count(css(".beneath")) == 0
 }

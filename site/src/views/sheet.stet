@@ -5,7 +5,7 @@ import ../keys
 import ../logic/glass { Glass }
 import ../sheets
 import ../words
-import ./hints { HintMarks }
+import ./hints { HintTags }
 import ./refusals { ClashMarks }
 import ./svg
 import ./symbols { Badge, Mark, Roundel, note_spot }
@@ -38,7 +38,8 @@ pub view Sheet(side: Side) {
         <g class="clues">
           for index in 0..game.design.patches.size { <ClueSign index={index}/> }
         </g>
-        <HintMarks side={side}/>
+        <RemarkOutline side={side}/>
+        <HintTags side={side}/>
       </g>
     </g>
   </svg>
@@ -68,6 +69,20 @@ view Shadow(side: Side) {
 
   if sheets.is_apart and game.design.pattern.side_of(pane) != side {
     <path class="shadow" d={outline_of(pane)}/>
+  }
+}
+
+// The outline of the pane that the message is about.
+view RemarkOutline(side: Side) {
+  pane = game.remarked_pane else return
+
+  if game.remark?.is_silent() == true { return }
+
+  // With the sheets together, only the top one's marks show.
+  own_side = game.design.pattern.side_of(pane)
+
+  if side == if sheets.gap == 0 { sheets.top } else { own_side } {
+    <path class="remarked" class.beneath={side != own_side} d={outline_of(pane)}/>
   }
 }
 

@@ -11,6 +11,15 @@ import ./textures { Textures }
 const glide_time = 600ms
 
 pub view Stage() {
+  live has_words = game.is_in_trial or game.remark?.is_silent() == false
+
+  // Words are brought back into sight whenever one of these moves them.
+  live layout = if @has_words {
+    some((game.board.trial, sheets.is_apart, viewport.width))
+  } else {
+    none
+  }
+
   task show_whole_window {
     restart on game.is_finished, game.id
 
@@ -19,26 +28,17 @@ pub view Stage() {
   }
 
   // On a phone, the message may be out of sight, and so may the pane that it's about.
-  task show_remark {
+  task bring_into_sight {
     run while game.remark is not none or game.is_in_trial
-    restart on game.remarks_made, game.board.trial, sheets.is_apart, viewport.width
+    restart on game.remarks_made, @layout
 
-    Window.scroll_into_view("message")
+    if @has_words { Window.scroll_into_view("message") }
     pane = game.remarked_pane else game.stuck_panes.first() else return
 
     // Showing the pane can move the words, so they go last.
     await sleep(glide_time)
     Window.scroll_into_view("pane-{pane}")
-    Window.scroll_into_view("message")
-  }
-
-  task show_settled_pane {
-    run while game.remark is none
-    restart on game.settled_pane
-
-    pane = game.settled_pane else return
-    await sleep(glide_time)
-    Window.scroll_into_view("pane-{pane}")
+    if @has_words { Window.scroll_into_view("message") }
   }
 
   <div

@@ -70,7 +70,7 @@ test "on a phone, a long explanation doesn't cover the pane that it's about" {
   tab.visit("/?window=rose-10")
   while tab.count(css(".tag")) == 0 { tab.click("Hint") }
   wait(2s)
-  expect is_above_the_controls(tab, css(".hinted"))
+  expect is_above_the_controls(tab, css(".remarked"))
 }
 
 test "on a phone, the finished window and its light are both in sight" {
@@ -175,7 +175,7 @@ test "on a small screen, a hint's pane is in sight at each stage, however much t
     for _ in 0..2 {
       tab.click("Hint")
       wait(1s)
-      expect is_in_sight(tab, css(".hinted"))
+      expect is_in_sight(tab, css(".remarked"))
     }
   }
 }
@@ -211,7 +211,7 @@ test "on a phone on its side, a hint can be read with its pane in sight" {
     tab.tap(button)
     wait(1s)
     expect is_on_screen(tab, css(".message"), screen) and is_on_screen(tab, next, screen)
-    expect is_in_sight(tab, css(".hinted"))
+    expect is_in_sight(tab, css(".remarked"))
   }
 }
 
@@ -244,9 +244,9 @@ fn resize(tab: BrowserTab, screen: (Int, Int)) {
 
 fn check_remark(tab: BrowserTab, start: Str, screen: (Int, Int)) {
   expect message(tab).starts_with(start)
-  if tab.count(css(".hinted")) > 0 {
+  if tab.count(css(".remarked")) > 0 {
     wait(700ms)
-    expect is_on_screen(tab, css(".hinted"), screen) and is_in_sight(tab, css(".hinted"))
+    expect is_on_screen(tab, css(".remarked"), screen) and is_in_sight(tab, css(".remarked"))
   }
 
   expect is_on_screen(tab, css(".message, .message :is(p, li, button)"), screen)

@@ -220,7 +220,7 @@ test "Rule it out says that it relies on the firm glass, whether that's wrong or
   expect message(tab) == "{gold_is_out} {caution}" and is_pointed_out(tab, number)
   tab.click("Undo")
   expect message(tab).starts_with("Step 1 supposes gold. Dead end:")
-  expect not message(tab).contains("ruled out") and tab.count(css(".hinted")) == 0
+  expect not message(tab).contains("ruled out") and tab.count(css(".remarked")) == 0
 }
 
 test "what Rule it out says stays until the next change or message" {
@@ -232,13 +232,13 @@ test "what Rule it out says stays until the next change or message" {
   for key in ["delete", "e", "enter", "right", "f", "s", "n", "n", "1", "ctrl+shift+z"] {
     tab.press(key)
     expect message(tab) == gold_is_out
-    expect tab.attribute(css(".hinted"), "d") == tab.attribute(pane(0), "d")
+    expect tab.attribute(css(".remarked"), "d") == tab.attribute(pane(0), "d")
   }
 
   key = each("enter", "h", "t")
   tab.press(key)
   expect not message(tab).contains("ruled out")
-  expect if key == "h" { is_pointed_out(tab, 8) } else { tab.count(css(".hinted")) == 0 }
+  expect if key == "h" { is_pointed_out(tab, 8) } else { tab.count(css(".remarked")) == 0 }
 }
 
 test "Trial names each patch that's crossed, and leaves the sheets together" {
@@ -280,7 +280,7 @@ test "another tab and a reload get Rule it out's note, but not its words or its 
   expect message(one) == gold_is_out
   one.reload()
   for tab in [one, other] {
-    expect held(tab) == ["Front pane 1, maybe ruby"] and tab.count(css(".hinted")) == 0
+    expect held(tab) == ["Front pane 1, maybe ruby"] and tab.count(css(".remarked")) == 0
     expect message(tab).starts_with("Pick a glass, then a pane.")
   }
 
