@@ -1,5 +1,5 @@
 import test_tabs { css, open_tab }
-import ./playing { color, message, pane, solve, symbols_in }
+import ./playing { are_apart, color, is_lit, message, pane, solve, symbols_in }
 
 with test_tabs
 
@@ -83,9 +83,9 @@ test "the last pane closes the sheets, and casts the window's colors on the floo
   tab = open_tab("/")
   tab.click("Apart")
   solve(tab, 14)
-  expect tab.count(css(".sunlight")) == 0
+  expect not is_lit(tab)
   color(tab, 14, "Ruby")
-  expect message(tab).starts_with("The sun comes through.") and tab.count(css(".apart")) == 0
+  expect message(tab).starts_with("The sun comes through.") and not are_apart(tab)
 
   // The first piece is patch A, and each of the others is cast in the color that it shows.
   expect tab.attribute(css(".sunlight path:first-child"), "fill") == "#f4711c"
@@ -101,9 +101,9 @@ test "a finished window ignores a stray press, but can be undone" {
   tab = open_tab("/")
   solve(tab)
   tab.fire_event(pane(14), "click")
-  expect tab.count(css(".sunlight")) == 1
+  expect is_lit(tab)
   tab.click("Undo")
-  expect tab.count(css(".sunlight")) == 0 and message(tab) == "14 of 15 panes colored."
+  expect not is_lit(tab) and message(tab) == "14 of 15 panes colored."
 }
 
 test "someone who fills one sheet is pointed to the other" {

@@ -1,11 +1,12 @@
 // Two tabs play the first window at random, beside a plain model of what the README promises.
-import json
 import random { Rng }
 import test_tabs { BrowserTab, css, open_tab }
 import ./playing {
-  color, first_solution, is_in_trial, is_pointed_out, message, outlined, pane, symbols_in,
+  are_apart, color, first_solution, is_in_trial, is_lit, is_pointed_out, message, outlined, pane,
+  symbols_in,
 }
-import ./progress { Progress, Work }
+import ./progress { Work }
+import ./storing { store_work }
 import ./words
 
 with test_tabs
@@ -266,12 +267,12 @@ fn shows(tab: BrowserTab, number: Size, cell: Cell) -> Bool {
 
 fn check_tab(tab: BrowserTab, model: Model, trail: Trail) {
   for number, cell in model.cells { expect shows(tab, number, cell) }
-  are_apart = tab.count(css(".stage.apart")) == 1
+  are_notes_drawn = are_apart(tab)
   for spot in Spot.all {
     cell = model.cells[spot.pane]
     drawn: List<Glass> = if cell.glass is some(glass) {
       [glass]
-    } else if are_apart {
+    } else if are_notes_drawn {
       cell.notes
     } else {
       []
@@ -291,7 +292,7 @@ fn check_tab(tab: BrowserTab, model: Model, trail: Trail) {
     expect tab.is_visible("Rule it out") == model.can_rule_out()
   }
 
-  expect (tab.count(css(".sunlight")) == 1) == model.is_solved()
+  expect is_lit(tab) == model.is_solved()
 }
 
 // This goes around the styles, which would stop a click on a finished window or a covered sheet.
@@ -327,7 +328,8 @@ fn check_ruling_out(tab: BrowserTab, edit model: Model) {
     .starts_with(tab.texts(css(".message .sr-only"))[0].replace("(", "").replace(")", ","))
 }
 
-fn take_step(tab: BrowserTab, play: Play, edit model: Model) {
+// Makes the play both in the tab and in the model.
+fn make_play(tab: BrowserTab, play: Play, edit model: Model) {
   match play {
     :put(spot, glass) => {
       use_tool(tab, glass.name, spot)
@@ -391,17 +393,16 @@ fn take_step(tab: BrowserTab, play: Play, edit model: Model) {
 // A game that's nearly done lacks only pane 2.
 fn check_game(plays: [Play], is_nearly_done: Bool) {
   placed = List.filled_by(15, it => if is_nearly_done and it != 2 { right_glass(it) } else { none })
-  var model = Model { cells: placed.map(glass => Cell { glass }) }, progress = Progress {}
-  progress.windows["chapel-1"] = Work { placed }
+  var model = Model { cells: placed.map(glass => Cell { glass }) }
   var tabs = [open_tab("/"), open_tab("/")]
-  tabs[0].store(:unsent, "two-layers-of-glass", json.encode(progress))
+  store_work(tabs[0], "chapel-1", Work { placed })
   for play in plays {
     was_solved = model.is_solved()
-    take_step(tabs[0], play, edit model)
+    make_play(tabs[0], play, edit model)
 
     // The light only shows with the sheets together, so finishing has to close them in each tab.
     if model.is_solved() and not was_solved {
-      for tab in tabs { expect tab.count(css(".stage.apart")) == 0 }
+      for tab in tabs { expect not are_apart(tab) }
     }
 
     if play == :change_tabs { tabs.reverse() }
@@ -528,8 +529,8 @@ test "whichever glass one step rules out, the page says so, with a caution for a
   set_time_limit(2m)
   (tab, firm) = (open_tab("/"), each([none, some(Glass.ruby), some(Glass.cobalt)]))
   var start = Model { cells: List.filled(15, Cell {}) }, ruled_out = 0
-  if firm is some(glass) { take_step(tab, :put(:middle, glass), edit start) }
-  take_step(tab, :open_trial, edit start)
+  if firm is some(glass) { make_play(tab, :put(:middle, glass), edit start) }
+  make_play(tab, :open_trial, edit start)
   for number in 0..15 {
     for glass in Glass.all {
       var model = copy start

@@ -1,5 +1,5 @@
 import test_tabs { BrowserTab, css, open_tab, role }
-import ./playing { held, is_in_trial, message, pane, solve, symbols_in }
+import ./playing { are_apart, held, is_in_trial, is_lit, message, pane, solve, symbols_in }
 
 with test_tabs
 
@@ -73,7 +73,7 @@ test "whatever pointing at a pane draws, the focus draws too, and both take it a
 test "S slides, N takes up the pencil, and H goes to the pane that it hints at" {
   tab = open_tab("/")
   tab.press("s")
-  expect tab.value("Slide the sheets") == "100"
+  expect are_apart(tab) and tab.value("Slide the sheets") == "100"
   tab.press("n")
   tab.press("h")
   tab.press("space")
@@ -152,7 +152,7 @@ test "Delete leaves a finished window alone" {
   tab = open_tab("/")
   solve(tab)
   tab.press_in(pane(3), "delete")
-  expect tab.count(css(".sunlight")) == 1
+  expect is_lit(tab)
 }
 
 test "a pane tells a screen reader its neighbors and its patches" {
@@ -167,7 +167,8 @@ test "the help lists the ten blends, and the game ignores keys while it's open" 
   expect tab.texts(css(".chart li:nth-child(6) :is(b, small)")) == ["Green", "gold + cobalt"]
   tab.press("s")
   tab.press("escape")
-  expect tab.count(role(:dialog)) == 0 and tab.value("Slide the sheets") == "0"
+  expect tab.count(role(:dialog)) == 0
+  expect not are_apart(tab) and tab.value("Slide the sheets") == "0"
 }
 
 test "a trial is played by the keys, and each of its buttons hands the focus back to a pane" {

@@ -76,6 +76,13 @@ pub fn is_in_trial(tab: BrowserTab) -> Bool { tab.is_visible("Drop it") }
 
 pub fn are_apart(tab: BrowserTab) -> Bool { tab.count(css(".stage.apart")) == 1 }
 
+// Whether the sun shines through the window. It's never drawn twice.
+pub fn is_lit(tab: BrowserTab) -> Bool {
+  count = tab.count(css(".sunlight"))
+  expect count <= 1
+  count == 1
+}
+
 pub fn note(tab: BrowserTab, number: Int, glasses: [Str]) {
   tab.click("Notes")
   for glass in glasses { color(tab, number, glass) }

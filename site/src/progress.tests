@@ -2,13 +2,12 @@ import json
 import test_tabs { BrowserTab, TabStorageArea, css, open_blank_tab, open_tab, role, wait }
 import ./design { Design }
 import ./playing {
-  are_apart, color, held, is_in_trial, message, outlined, pane, rose_steps, solve, step_numbers,
-  symbols_in,
+  are_apart, color, held, is_in_trial, is_lit, message, outlined, pane, rose_steps, solve,
+  step_numbers, symbols_in,
 }
+import ./storing { save_key, store_work }
 
 with test_tabs
-
-const key = "two-layers-of-glass"
 
 test "glass and notes are still there after a reload" {
   tab = open_tab("/")
@@ -24,7 +23,7 @@ test "a finished window is still lit after a reload" {
   tab = open_tab("/")
   solve(tab)
   tab.reload()
-  expect tab.count(css(".sunlight")) == 1
+  expect is_lit(tab)
 }
 
 test "the address chooses the window, and a bad one gives the first" {
@@ -57,9 +56,9 @@ test "two tabs on one window share their work, and neither can undo the other's"
 test "a window that another tab finishes closes its sheets here too, and lets the sun through" {
   (one, other) = (open_tab("/"), open_tab("/"))
   one.click("Apart")
-  expect one.count(css(".apart")) == 1
+  expect are_apart(one)
   solve(other)
-  expect message(one).starts_with("The sun comes through.") and one.count(css(".apart")) == 0
+  expect message(one).starts_with("The sun comes through.") and not are_apart(one)
 }
 
 test "a tab on another window disturbs nothing" {
@@ -75,12 +74,12 @@ test "saved work that breaks the rules is put right" {
   tab = open_tab("/")
   tab.store(
     :unsent,
-    key,
+    save_key,
     `{"windows":{"chapel-1":{"placed":["ruby",null,"ruby"],"is_finished":true}}}`,
   )
   tab.reload()
-  expect message(tab) == "1 of 15 panes colored." and tab.count(css(".sunlight")) == 0
-  tab.store(:unsent, key, "not JSON")
+  expect message(tab) == "1 of 15 panes colored." and not is_lit(tab)
+  tab.store(:unsent, save_key, "not JSON")
   tab.reload()
   expect tab.count(css(".label .roundel")) == 0
 }
@@ -186,7 +185,7 @@ test "a trial in a tab that has missed another's move doesn't take that firm gla
   }
 
   if target == "Redo" { tab.click("Undo") }
-  tab.store(:unsent, key, `{"windows":{"chapel-1":{"placed":["ruby","pearl"]}}}`, is_heard: false)
+  store_work(tab, "chapel-1", Work { placed: [:ruby, :pearl] }, is_heard: false)
   tab.click(target)
   expect message(tab) == "2 of 15 panes colored."
   tab.reload()
@@ -215,7 +214,7 @@ const old_work: List<Text> = [
 
 fn with_old_save(text: Str, is_full: Bool = false) -> BrowserTab {
   tab = open_blank_tab()
-  tab.store(:local, key, text)
+  tab.store(:local, save_key, text)
   tab.set_storage_full(is_full)
   tab.visit("/")
   tab
@@ -243,7 +242,7 @@ test "an earlier version's work doesn't come back once it's cleared, or the save
   if each(true, false) {
     for button in ["Drop it", "Start over", "Clear the window"] { tab.click(button) }
   } else {
-    tab.store(:unsent, key, "not JSON")
+    tab.store(:unsent, save_key, "not JSON")
   }
 
   tab.reload()
@@ -252,25 +251,19 @@ test "an earlier version's work doesn't come back once it's cleared, or the save
 
 test "a tab of an earlier version adds its moves, but not over work that it can't see" {
   tab = with_old_save(`{"windows":{"chapel-1":{"placed":["ruby"]}}}`)
-  tab.store(:local, key, `{"windows":{"chapel-1":{"placed":["ruby","pearl"]}}}`)
+  tab.store(:local, save_key, `{"windows":{"chapel-1":{"placed":["ruby","pearl"]}}}`)
   expect held(tab) == ["Front pane 1, ruby", "Front pane 2, pearl"]
   color(tab, 2, "Cobalt")
-  tab.store(:local, key, `{"windows":{"chapel-1":{},"chapel-2":{"placed":["gold"]}}}`)
+  tab.store(:local, save_key, `{"windows":{"chapel-1":{},"chapel-2":{"placed":["gold"]}}}`)
   tab.reload()
   expect message(tab) == "3 of 15 panes colored."
   visit_window(tab, "Chapel 1", "Chapel", "Chapel 2")
   expect held(tab) == ["Front pane 1, gold"]
 }
 
-fn miss_save(tab: BrowserTab, slug: Str, work: Work) {
-  var progress = json.decode<Progress>(tab.stored(:unsent, key) else "\{}")
-  progress.windows[slug] = work
-  tab.store(:unsent, key, json.encode(progress), is_heard: false)
-}
-
 test "a press in a tab that has missed another's move only brings it up to date" {
   tab = open_tab("/")
-  miss_save(tab, "chapel-1", Work { placed: [:ruby, :pearl] })
+  store_work(tab, "chapel-1", Work { placed: [:ruby, :pearl] }, is_heard: false)
   color(tab, 2, "Cobalt")
   for _ in 0..2 {
     expect held(tab) == ["Front pane 1, ruby", "Front pane 2, pearl"]
@@ -285,7 +278,7 @@ test "a press in a tab that has missed another's move only brings it up to date"
 test "Next shows a window's newest work, and keeps it" {
   tab = open_tab("/")
   solve(tab)
-  miss_save(tab, "chapel-2", Work { placed: [:gold] })
+  store_work(tab, "chapel-2", Work { placed: [:gold] }, is_heard: false)
   tab.click("Next: Chapel 2")
   expect held(tab) == ["Front pane 1, gold"]
   tab.reload()
@@ -294,7 +287,7 @@ test "Next shows a window's newest work, and keeps it" {
 
 test "a move that was missed in another window costs no press, and isn't lost" {
   tab = open_tab("/")
-  miss_save(tab, "chapel-2", Work { placed: [:gold] })
+  store_work(tab, "chapel-2", Work { placed: [:gold] }, is_heard: false)
   color(tab, 0, "Ruby")
   expect held(tab) == ["Front pane 1, ruby"]
   tab.reload()
@@ -316,12 +309,12 @@ test "whatever a press would have changed, it only shows the move that was misse
   set_time_limit(2m)
   (keys, tab) = (each(presses), open_tab("/"))
   tab.focus(pane(0))
-  for key_name in keys[..keys.size - 1] { tab.press(key_name) }
-  miss_save(tab, "chapel-1", Work { placed: [none, :pearl, :cobalt] })
-  saved_text = tab.stored(:unsent, key)
+  for key in keys[..keys.size - 1] { tab.press(key) }
+  store_work(tab, "chapel-1", Work { placed: [none, :pearl, :cobalt] }, is_heard: false)
+  saved_text = tab.stored(:unsent, save_key)
   tab.press(keys[keys.size - 1])
   expect held(tab) == ["Front pane 2, pearl", "Front pane 3, cobalt"]
-  expect tab.stored(:unsent, key) == saved_text and tab.is_disabled("Undo")
+  expect tab.stored(:unsent, save_key) == saved_text and tab.is_disabled("Undo")
   if tab.attribute("Notes", "aria-pressed") == "true" { tab.click("Notes") }
   expect message(tab) == "2 of 15 panes colored."
 }
@@ -330,7 +323,7 @@ test "the gallery opens a window with its newest work, even the one that's open"
   (slug, title) = each(("chapel-1", css(".miniatures [aria-current]")), ("chapel-2", "Chapel 2"))
   tab = open_tab("/")
   tab.click("Chapel 1")
-  miss_save(tab, slug, Work { placed: [:gold] })
+  store_work(tab, slug, Work { placed: [:gold] }, is_heard: false)
   tab.click(title)
   expect held(tab) == ["Front pane 1, gold"]
   tab.reload()
@@ -340,7 +333,7 @@ test "the gallery opens a window with its newest work, even the one that's open"
 test "a new hint goes by a move that was missed, even an earlier version's" {
   tab = open_tab("/")
   area: TabStorageArea = each(:unsent, :local)
-  tab.store(area, key, `{"windows":{"chapel-1":{"placed":["cobalt"]}}}`, is_heard: false)
+  tab.store(area, save_key, `{"windows":{"chapel-1":{"placed":["cobalt"]}}}`, is_heard: false)
   tab.click("Hint")
   expect message(tab) == "The outlined pane on the front sheet has the wrong glass."
 }

@@ -1,7 +1,7 @@
-import json
 import test_tabs { css, open_tab, role, wait }
-import ../playing { are_apart, color, message, pane, solve, symbols_in }
+import ../playing { are_apart, color, is_lit, message, pane, solve, symbols_in }
 import ../progress { Progress, Work }
+import ../storing { store_progress }
 
 with test_tabs
 
@@ -34,7 +34,7 @@ test "a finished window leads to the next, and is lit in the gallery" {
   tab = open_tab("/")
   solve(tab)
   tab.click("Next: Chapel 2")
-  expect tab.count(css(".sunlight")) == 0
+  expect not is_lit(tab)
   tab.click("Chapel 2")
   wait(1s)
   expect tab.texts(css(".tally")) == ["1 of 18 finished."]
@@ -51,12 +51,12 @@ test "Next skips the windows that are finished, until there are none" {
   }
 
   tab = open_tab("/")
-  tab.store(:unsent, "two-layers-of-glass", json.encode(progress))
+  store_progress(tab, progress)
   solve(tab)
   expect tab.is_visible("Next: Rose 5")
 
   progress.windows["rose-5"] = Work { is_finished: true }
-  tab.store(:unsent, "two-layers-of-glass", json.encode(progress))
+  store_progress(tab, progress)
   solve(tab)
   expect message(tab).ends_with("You've lit them all.")
 }

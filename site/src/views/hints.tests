@@ -1,14 +1,14 @@
-import json
 import test_tabs { BrowserTab, css, open_tab }
 import ../catalog { WindowId }
 import ../design { Design }
 import ../logic/board { Board }
 import ../logic/hint { hint_for }
 import ../playing {
-  are_apart, color, held, is_pointed_out, is_uncovered, message, note, pane, solve, spoken,
+  are_apart, color, held, is_lit, is_pointed_out, is_uncovered, message, note, pane, solve, spoken,
   symbols_in, tab_forward_to,
 }
-import ../progress { Progress, Work }
+import ../progress { Work }
+import ../storing { store_work }
 import ./shapes { points_in, shape }
 
 with test_tabs
@@ -73,7 +73,7 @@ test "hints alone finish a rose, and each pane that they number is tagged" {
     tags_seen += tags.size
   }
 
-  expect tags_seen > 0 and tab.count(css(".sunlight")) == 1
+  expect tags_seen > 0 and is_lit(tab)
 }
 
 // Follows the hints until one has a dead end with two forced moves, and returns its three panes.
@@ -92,11 +92,10 @@ fn play_up_to_a_long_dead_end(edit board: Board) -> List<Size>? {
 test "the numbers in a dead end's sentence are drawn on its panes, in the order they're forced" {
   set_time_limit(2m)
   id = WindowId { frame: :rose, number: 10 }
-  var board = Board(Design(id).puzzle), progress = Progress {}
+  var board = Board(Design(id).puzzle)
   panes = play_up_to_a_long_dead_end(edit board) else panic("this window has such a dead end")
-  progress.windows[id.slug()] = Work.of(board)
   tab = open_tab("/?window={id.slug()}")
-  tab.store(:unsent, "two-layers-of-glass", json.encode(progress))
+  store_work(tab, id.slug(), Work.of(board))
   tab.click("Hint")
   tab.click("Explain")
 

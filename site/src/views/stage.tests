@@ -1,5 +1,4 @@
 // These need a real layout, so they run in Chromium.
-import json
 import test_tabs { BoundingBox, BrowserTab, css, open_blank_tab, open_tab, wait }
 import ../catalog { WindowId }
 import ../design { Design }
@@ -10,7 +9,8 @@ import ../playing {
   color, first_solution, message, pane, rose_steps, seen_objections, solve, symbols_in,
   tab_forward_to,
 }
-import ../progress { Progress, Work }
+import ../progress { Work }
+import ../storing { resume }
 
 with test_tabs
 
@@ -151,14 +151,6 @@ fn wordiest_board(id: WindowId) -> Board {
   }
 
   wordiest
-}
-
-// Opens a window that has this work saved.
-fn resume(tab: BrowserTab, id: WindowId, work: Work) {
-  var progress = Progress {}
-  progress.windows[id.slug()] = work
-  tab.store(:unsent, "two-layers-of-glass", json.encode(progress))
-  tab.visit("/?window={id.slug()}")
 }
 
 // These windows have the longest explanations in the catalog.

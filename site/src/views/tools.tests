@@ -1,14 +1,12 @@
-import json
 import test_tabs { BrowserTab, css, open_tab }
 import ../keys
-import ../playing { color, message, pane, solve }
-import ../progress { Progress, Work }
+import ../playing { color, is_lit, message, pane, solve }
+import ../progress { Work }
+import ../storing { store_work }
 
 with test_tabs
 
 fn is_asking(tab: BrowserTab) -> Bool { tab.is_visible("Keep my work") }
-
-fn is_lit(tab: BrowserTab) -> Bool { tab.count(css(".sunlight")) == 1 }
 
 // A tab that has one ruby pane, and is asking whether to clear it.
 fn asking_tab() -> BrowserTab {
@@ -79,9 +77,7 @@ test "a move on another window leaves the question open" {
 // A phone freezes a tab that's in the background.
 test "a yes clears nothing if this tab has missed another's move" {
   tab = asking_tab()
-  var progress = Progress {}
-  progress.windows["chapel-1"] = Work { placed: [:ruby, :pearl] }
-  tab.store(:unsent, "two-layers-of-glass", json.encode(progress), is_heard: false)
+  store_work(tab, "chapel-1", Work { placed: [:ruby, :pearl] }, is_heard: false)
   expect is_asking(tab) and message(tab) == "1 of 15 panes colored."
   tab.click("Clear the window")
   expect message(tab) == "2 of 15 panes colored."

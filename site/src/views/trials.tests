@@ -1,7 +1,7 @@
 import test_tabs { BrowserTab, css, open_tab, wait }
 import ../playing {
-  are_apart, color, held, is_in_trial, is_pointed_out, message, note, outlined, pane, rose_steps,
-  solve, spoken, step_numbers, symbols_in,
+  are_apart, color, held, is_in_trial, is_lit, is_pointed_out, message, note, outlined, pane,
+  rose_steps, solve, spoken, step_numbers, symbols_in,
 }
 
 with test_tabs
@@ -97,7 +97,7 @@ test "a right guess is still a guess, and the step that fills the window keeps t
   expect step_numbers(tab) == numbers
 
   color(tab, 14, "Ruby")
-  expect tab.count(css(".sunlight")) == 1 and not are_apart(tab) and step_numbers(tab) == []
+  expect is_lit(tab) and not are_apart(tab) and step_numbers(tab) == []
   tab.press("t")
   expect tab.is_disabled("Trial") and message(tab).starts_with("The sun comes through.")
   tab.click("Chapel 1")
