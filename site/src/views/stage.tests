@@ -1,5 +1,5 @@
 // These need a real layout, so they run in Chromium.
-import test_tabs { BoundingBox, BrowserTab, css, open_blank_tab, open_tab, wait }
+import test_tabs { BoundingBox, BrowserTab, css, open_tab, wait }
 import ../catalog { WindowId }
 import ../design { Design }
 import ../logic/board { Board }
@@ -11,26 +11,14 @@ import ../playing {
 }
 import ../progress { Work }
 import ../storing { resume }
+import ./screens { Screen, is_clear_of_controls, is_in_sight, is_on_screen, phone, resize, screens }
 
 with test_tabs
 
-fn phone(width: Int = 390, height: Int = 800) -> BrowserTab {
-  tab = open_blank_tab()
-  tab.add_touch_screen()
-  tab.resize(width, height)
-  tab.visit("/")
-  tab
-}
-
-fn is_above_the_controls(tab: BrowserTab, target: Str) -> Bool {
-  box = tab.bounding_box(target)
-  box.y >= 0.0 and box.y + box.height <= tab.bounding_box(css(".bench")).y
-}
-
 test "the sheets part without overlapping, and stay on the stage, at every size" {
   set_time_limit(2m)
-  (width, height) = each((320, 640), (390, 800), (844, 390), (820, 1180), (1440, 900))
-  tab = phone(width, height)
+  screen = each((320, 640), (390, 800), (844, 390), (820, 1180), (1440, 900))
+  tab = phone(screen)
   tab.visit("/?window=rose-1")
   tab.click("Apart")
   wait(1s)
@@ -55,33 +43,35 @@ test "a tap lands on the sheet that's on top" {
 }
 
 test "on a phone, a hint on the lower sheet is scrolled into sight" {
-  tab = phone()
+  screen = (390, 800)
+  tab = phone(screen)
   tab.click("Apart")
   wait(1s)
-  expect not is_above_the_controls(tab, pane(8))
+  expect not is_clear_of_controls(tab, pane(8))
   tab.click("Hint")
   wait(2s)
-  expect is_above_the_controls(tab, pane(8))
+  expect is_in_sight(tab, pane(8), screen)
 }
 
 test "on a phone, a long explanation doesn't cover the pane that it's about" {
   set_time_limit(2m)
-  tab = phone(375, 553)
+  screen = (375, 553)
+  tab = phone(screen)
   tab.visit("/?window=rose-10")
   while tab.count(css(".tag")) == 0 { tab.click("Hint") }
   wait(2s)
-  expect is_above_the_controls(tab, css(".remarked"))
+  expect is_in_sight(tab, outline, screen)
 }
 
 test "on a phone, the finished window and its light are both in sight" {
   set_time_limit(2m)
   screen = each((390, 800), (320, 568))
-  tab = phone(screen.0, screen.1)
+  tab = phone(screen)
   tab.click("Apart")
   solve(tab)
   wait(4s)
-  expect is_above_the_controls(tab, css(".front .rim"))
-  expect is_above_the_controls(tab, css(".sunlight g"))
+  expect is_in_sight(tab, css(".front .rim"), screen)
+  expect is_clear_of_controls(tab, css(".sunlight g"))
   expect is_on_screen(tab, "Next: Chapel 2", screen)
 }
 
@@ -104,8 +94,8 @@ test "a tap on each badge reaches that patch's two panes" {
 
 test "a phone on its side draws the patches nearly as large as it does upright" {
   badge = css(".front .clues > :first-child .disc")
-  upright = phone(375, 667).bounding_box(badge).width
-  expect phone(667, 375).bounding_box(badge).width > 0.8 * upright
+  upright = phone((375, 667)).bounding_box(badge).width
+  expect phone((667, 375)).bounding_box(badge).width > 0.8 * upright
 }
 
 fn is_across(inner: BoundingBox, outer: BoundingBox) -> Bool {
@@ -133,14 +123,6 @@ test "on any screen, the badges are large enough to read, and the slider covers 
   }
 }
 
-// Whether all of it shows on the part of the stage that the controls leave clear.
-fn is_in_sight(tab: BrowserTab, target: Str) -> Bool {
-  (box, stage) = (tab.bounding_box(target), tab.bounding_box(css(".stage")))
-  box.y >= 0.0
-    and box.y + box.height <= stage.y + stage.height
-    and not box.overlaps(tab.bounding_box(css(".bench")))
-}
-
 // Follows the hints through a window, and returns the board whose hint has the most to say.
 fn wordiest_board(id: WindowId) -> Board {
   var board = Board(Design(id).puzzle), wordiest = copy board, most = 0
@@ -158,8 +140,8 @@ test "on a small screen, a hint's pane is in sight at each stage, however much t
   set_time_limit(3m)
   slug = each("lancet-11", "rose-8", "rose-9", "rose-10")
   id = WindowId.from_slug(slug) else panic("it's in the catalog")
-  (width, height) = each((320, 568), (375, 553), (568, 320))
-  tab = phone(width, height)
+  screen = each((320, 568), (375, 553), (568, 320))
+  tab = phone(screen)
   resume(tab, id, Work.of(wordiest_board(id)))
   for arrangement in ["Together", "Apart"] {
     tab.reload()
@@ -167,80 +149,60 @@ test "on a small screen, a hint's pane is in sight at each stage, however much t
     for _ in 0..2 {
       tab.click("Hint")
       wait(1s)
-      expect is_in_sight(tab, css(".remarked"))
+      expect is_in_sight(tab, outline, screen)
     }
   }
 }
 
 test "on a small screen, the pane that the keys move to is in sight" {
   set_time_limit(2m)
-  (width, height) = each((320, 568), (375, 553), (568, 320))
-  tab = phone(width, height)
+  screen = each((320, 568), (375, 553), (568, 320))
+  tab = phone(screen)
   tab.click("Apart")
   wait(1s)
   for key in ["f", "right", "right", "down", "down", "right", "right", "f", "up", "up", "left"] {
     tab.press(key)
-    expect is_in_sight(tab, css(".pane:focus"))
+    expect is_in_sight(tab, css(".pane:focus"), screen)
   }
-}
-
-// Whether every match lies wholly within a screen of this size.
-fn is_on_screen(tab: BrowserTab, target: Str, screen: (Int, Int)) -> Bool {
-  tab.bounding_boxes(target).all(box => {
-    box.x >= 0.0
-      and box.x + box.width <= F64(screen.0)
-      and box.y >= 0.0
-      and box.y + box.height <= F64(screen.1)
-  })
 }
 
 test "on a phone on its side, a hint can be read with its pane in sight" {
   set_time_limit(2m)
   screen = each((667, 375), (568, 320), (844, 390))
-  tab = phone(screen.0, screen.1)
+  tab = phone(screen)
   tab.visit("/?window=rose-12")
   for (button, next) in [("Hint", "Explain"), ("Explain", "Make it cobalt")] {
     tab.tap(button)
     wait(1s)
     expect is_on_screen(tab, css(".message"), screen) and is_on_screen(tab, next, screen)
-    expect is_in_sight(tab, css(".remarked"))
+    expect is_in_sight(tab, outline, screen)
   }
 }
 
 test "on a phone on its side, a refusal and the finale are in sight" {
   set_time_limit(2m)
-  tab = phone(667, 375)
+  screen = (667, 375)
+  tab = phone(screen)
   for number in [0, 2] { color(tab, number, "Ruby") }
   expect symbols_in(tab, 2) == []
   expect message(tab) == "That pane shares an edge with a ruby one, so it can't be ruby too."
-  expect is_on_screen(tab, css(".refusal"), (667, 375))
+  expect is_on_screen(tab, css(".refusal"), screen)
   for number in 1..15 { color(tab, number, first_solution[number]) }
-  expect is_on_screen(tab, "Next: Chapel 2", (667, 375))
+  expect is_on_screen(tab, "Next: Chapel 2", screen)
 }
-
-// The smallest screens, some common ones, and those on each side of where the layout changes.
-const screens: List<(Int, Int)> = [
-  (320, 568), (320, 705), (375, 667), (390, 800), (481, 568), (568, 568), (820, 1180),
-  (568, 320), (667, 375), (799, 320), (800, 320), (844, 390), (641, 640), (642, 641),
-  (568, 480), (568, 481), (1024, 641), (1920, 320), (1920, 1080),
-]
 
 // How far a player may have scrolled the page by hand.
 const to_top = -2000.0
 const to_bottom = 2000.0
 
-fn resize(tab: BrowserTab, screen: (Int, Int)) {
-  tab.resize(screen.0, screen.1)
-  wait(1.3s)
-}
+const outline = css(".remarked")
 
-fn check_remark(tab: BrowserTab, start: Str, screen: (Int, Int)) {
+// Checks that the whole message is on the screen. The `marks` are the parts of the window that it
+// speaks of, which are only scrolled to once the sheets have stopped gliding.
+fn check_message(tab: BrowserTab, start: Str, screen: Screen, marks: [Text] = []) {
+  if not marks.is_empty() { wait(700ms) }
+  for mark in marks { expect is_in_sight(tab, mark, screen) }
   expect message(tab).starts_with(start)
-  if tab.count(css(".remarked")) > 0 {
-    wait(700ms)
-    expect is_on_screen(tab, css(".remarked"), screen) and is_in_sight(tab, css(".remarked"))
-  }
-
   expect is_on_screen(tab, css(".message, .message :is(p, li, button)"), screen)
 }
 
@@ -255,7 +217,7 @@ test "on any screen, the longest hint comes wholly into sight at each stage, wit
     for (distance, start) in [(to_bottom, "The outlined pane"), (to_top, "Not ruby")] {
       tab.scroll_by(css(".bench"), 0.0, distance)
       tab.press("h")
-      check_remark(tab, start, screen)
+      check_message(tab, start, screen, marks: [outline])
     }
 
     for key in ["h", "ctrl+z", "s"] { tab.press(key) }
@@ -276,20 +238,22 @@ test "on any screen, each refusal, a mistake's hint and the finale come wholly i
   tab.set_frame_rate(4)
   resume(tab, catalog.first, one_move_from_the_end())
   notes = css(".notes")
-  steps: List<(F64, List<Text>, Text)> = [
-    (to_top, [pane(2)], "That pane shares"),
-    (to_bottom, [pane(2)], "That pane shares"),
-    (to_top, [notes, pane(2)], "Notes go on empty panes"),
-    (to_top, [notes, "Hint"], "The outlined pane"),
-    (to_bottom, [pane(14)], "The sun comes through"),
+
+  // Each row has a scroll, what's pressed, how the message starts, and what it points at.
+  turns: List<(F64, List<Text>, Text, List<Text>)> = [
+    (to_top, [pane(2)], "That pane shares", []),
+    (to_bottom, [pane(2)], "That pane shares", []),
+    (to_top, [notes, pane(2)], "Notes go on empty panes", []),
+    (to_top, [notes, "Hint"], "The outlined pane", [outline]),
+    (to_bottom, [pane(14)], "The sun comes through", []),
   ]
 
   for screen in screens {
     resize(tab, screen)
-    for (distance, targets, start) in steps {
+    for (distance, targets, start, marks) in turns {
       tab.scroll_by(css(".bench"), 0.0, distance)
       for target in targets { tab.fire_event(target, "click") }
-      check_remark(tab, start, screen)
+      check_message(tab, start, screen, marks: marks)
     }
 
     tab.press("ctrl+z")
@@ -298,18 +262,18 @@ test "on any screen, each refusal, a mistake's hint and the finale come wholly i
 
 test "a hint comes wholly into sight again when the phone is turned" {
   set_time_limit(2m)
-  tab = phone(320, 568)
+  tab = phone((320, 568))
   tab.visit("/?window=rose-8")
   for _ in 0..2 { tab.tap("Hint") }
   wait(1s)
   for screen in [(568, 320), (320, 568)] {
     resize(tab, screen)
-    check_remark(tab, "Not ruby", screen)
+    check_message(tab, "Not ruby", screen, marks: [outline])
   }
 }
 
 test "on an upright phone, a refusal leaves the page where it was" {
-  tab = phone(320, 568)
+  tab = phone((320, 568))
   tab.click("Apart")
   wait(1s)
   color(tab, 8, "Ruby")
@@ -333,7 +297,7 @@ test "on any screen, no control covers a finished window or its light" {
   for screen in screens {
     resize(tab, screen)
     for target in [css(".front .rim"), css(".sunlight g")] {
-      expect is_in_sight(tab, target)
+      expect is_clear_of_controls(tab, target)
       expect not tab.bounding_box(target).overlaps(tab.bounding_box(css(".rail")))
 
       // Where the window is drawn larger, its light may run off the side.
@@ -350,7 +314,7 @@ fn are_names_clear(tab: BrowserTab) -> Bool {
 test "on a phone on its side, the slider covers neither sheet's name" {
   set_time_limit(2m)
   screen = each((844, 390), (667, 375), (568, 320))
-  tab = phone(screen.0, screen.1)
+  tab = phone(screen)
   tab.tap("Apart")
   wait(1s)
   expect are_names_clear(tab)
@@ -403,29 +367,23 @@ fn put(tab: BrowserTab, number: Int, glass: Str) {
   tab.fire_event(pane(number), "click")
 }
 
-fn check_dead_end(tab: BrowserTab, start: Str, first_pane: Int, screen: (Int, Int)) {
-  wait(700ms)
-  check_remark(tab, start, screen)
-  expect is_on_screen(tab, pane(first_pane), screen) and is_in_sight(tab, pane(first_pane))
-}
-
 test "on the smallest screens, a dead end is in sight with its pane, however it comes" {
   set_time_limit(3m)
   screen = each((568, 320), (320, 568))
-  tab = phone(screen.0, screen.1)
+  tab = phone(screen)
   tab.visit("/?window=rose-12")
   tab.tap("Trial")
   for (number, glass) in rose_steps { put(tab, number, glass) }
-  check_dead_end(tab, "Step 3 is forced", 24, screen)
+  check_message(tab, "Step 3 is forced", screen, marks: [pane(24)])
   expect tab.texts(css(".message button")) == ["Keep it", "Drop it", "Rule it out"]
   tab.tap("Rule it out")
   tab.tap("Together")
   tab.press("ctrl+z")
-  check_dead_end(tab, "Step 3 is forced", 24, screen)
+  check_message(tab, "Step 3 is forced", screen, marks: [pane(24)])
   tab.reload()
-  check_dead_end(tab, "Step 3 is forced", 24, screen)
+  check_message(tab, "Step 3 is forced", screen, marks: [pane(24)])
   resize(tab, (screen.1, screen.0))
-  check_dead_end(tab, "Step 3 is forced", 24, (screen.1, screen.0))
+  check_message(tab, "Step 3 is forced", (screen.1, screen.0), marks: [pane(24)])
 }
 
 // Two guesses, two stuck panes and a refusal make the most that a trial has to say.
@@ -438,21 +396,21 @@ test "on any screen, a trial's message and buttons come wholly into sight, with 
     tab.scroll_by(css(".bench"), 0.0, to_top)
     put(tab, 0, "Gold")
     tab.fire_event("Trial", "click")
-    check_dead_end(tab, "No trial can open", 8, screen)
+    check_message(tab, "No trial can open", screen, marks: [pane(8)])
 
     put(tab, 0, "Gold")
     tab.scroll_by(css(".bench"), 0.0, to_bottom)
     tab.fire_event("Trial", "click")
-    check_remark(tab, "A trial is open", screen)
+    check_message(tab, "A trial is open", screen)
 
     for (number, glass) in [(2, "Ruby"), (4, "Pearl"), (12, "Gold")] { put(tab, number, glass) }
     tab.scroll_by(css(".bench"), 0.0, to_bottom)
     put(tab, 8, "Gold")
-    check_dead_end(tab, "Step 4 is forced", 0, screen)
+    check_message(tab, "Step 4 is forced", screen, marks: [pane(0)])
 
     tab.scroll_by(css(".bench"), 0.0, to_top)
     put(tab, 4, "Ruby")
-    check_dead_end(tab, "Ruby doesn't fit", 0, screen)
+    check_message(tab, "Ruby doesn't fit", screen, marks: [pane(0)])
     tab.fire_event("Drop it", "click")
   }
 }
@@ -471,34 +429,31 @@ test "Trial shares a row with Notes and Hint, and from 360 pixels up a phone nee
   }
 }
 
-fn scroll_away_from(tab: BrowserTab, number: Int, screen: (Int, Int)) {
+fn scroll_away_from(tab: BrowserTab, number: Int, screen: Screen) {
   tab.scroll_by(css(".stage"), 0.0, if number < 8 { to_bottom } else { to_top })
   wait(1s)
-  expect not is_on_screen(tab, pane(number), screen) or not is_in_sight(tab, pane(number))
-}
-
-fn check_pane(tab: BrowserTab, number: Int, screen: (Int, Int)) {
-  wait(1s)
-  expect is_on_screen(tab, pane(number), screen) and is_in_sight(tab, pane(number))
+  expect not is_in_sight(tab, pane(number), screen)
 }
 
 test "on the smallest screens, each press of a hint brings its pane back, as tabbing to its button does" {
   set_time_limit(3m)
   screen = each((320, 568), (568, 320))
-  (tab, button) = (phone(screen.0, screen.1), css(".message button"))
+  (tab, button) = (phone(screen), css(".message button"))
   put(tab, 0, "Cobalt")
   tab.press("s")
   wait(1s)
   for (number, goes_on) in [(0, true), (0, false), (8, true), (8, true), (8, false)] {
     scroll_away_from(tab, number, screen)
     tab.fire_event("Hint", "click")
-    check_pane(tab, number, screen)
+    wait(1s)
+    expect is_in_sight(tab, pane(number), screen)
     if not goes_on { continue }
 
     tab.focus("Undo")
     scroll_away_from(tab, number, screen)
     tab_forward_to(tab, button)
-    check_pane(tab, number, screen)
+    wait(1s)
+    expect is_in_sight(tab, pane(number), screen)
     expect is_on_screen(tab, css(".message"), screen)
   }
 }
@@ -534,7 +489,7 @@ test "on any screen, what Rule it out says comes wholly into sight, with its pan
       put(tab, number, glass)
       tab.scroll_by(css(".stage"), 0.0, distance)
       tab.fire_event("Rule it out", "click")
-      check_dead_end(tab, "{glass} is ruled out", number, screen)
+      check_message(tab, "{glass} is ruled out", screen, marks: [outline, pane(number)])
       for _ in 0..2 { tab.press("ctrl+z") }
     }
   }
@@ -543,10 +498,11 @@ test "on any screen, what Rule it out says comes wholly into sight, with its pan
 test "once a hint has colored its pane, sliding the sheets doesn't scroll back to it" {
   set_time_limit(2m)
   screen = (320, 568)
-  tab = phone(screen.0, screen.1)
+  tab = phone(screen)
   for _ in 0..3 { tab.fire_event("Hint", "click") }
-  check_pane(tab, 8, screen)
+  wait(1s)
+  expect is_in_sight(tab, pane(8), screen)
   tab.fire_event("Apart", "click")
   wait(2s)
-  expect not is_in_sight(tab, pane(8))
+  expect not is_clear_of_controls(tab, pane(8))
 }
