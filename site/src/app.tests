@@ -32,7 +32,7 @@ test "a glass that matches a neighbor is refused, and the edge lights up" {
   expect symbols_in(tab, 2) == ["star"] and tab.count(css(".front .clash")) == 2
   expect message(tab) == "That pane shares an edge with a ruby one, so it can't be ruby too."
 
-  // The refusal wasn't a step, so Undo takes back the gold.
+  // The refusal changed nothing, so Undo takes back the gold.
   tab.click("Undo")
   expect symbols_in(tab, 2) == [] and tab.count(css(".clash")) == 0
 }

@@ -146,7 +146,8 @@ fn describe_panes(design: Design) -> Text {
 fn tenths(x: F64) -> Int { (10.0 * x).round().to_int_clamped() }
 
 // People's saved work, and their links, name a window and trust it to stay as it was. If you mean
-// to change the windows, change the storage key in game.stet along with these digests.
+// to change the windows, change these digests, and have saves.stet start afresh: give the slot
+// `saved` a new key, and stop carrying the old save over, since its work wouldn't fit either.
 test "no window has changed" {
   set_time_limit(5m)
   var digest = 0, panes = ""

@@ -5,7 +5,7 @@ import ./catalog { WindowId }
 import ./design { Design }
 import ./logic/board { Board }
 import ./logic/glass { Glass }
-import ./logic/hint { Step, hint_for }
+import ./logic/hint { Deduction, hint_for }
 import ./logic/refusal { Refusal }
 import ./logic/rules { Move }
 import ./remark { Remark }
@@ -40,7 +40,10 @@ var history = undo.History<Board>.new()
 // The board in play is the one for the window that's drawn, and a hint is about the board as it is.
 tested claim @board.puzzle == @design.puzzle
 tested claim if @remark is some(:nudge(hint)) { hint_for(@board) == hint }
-tested claim if @remark is some(:explanation(step)) { hint_for(@board) == some(:step(step)) }
+
+tested claim if @remark is some(:explanation(deduction)) {
+  hint_for(@board) == some(:deduction(deduction))
+}
 
 pub live shown = @board.as_shown()
 pub live is_in_trial = @board.trial is not none
@@ -147,9 +150,9 @@ pub fn ask_for_hint() {
   showing = copy @remark
   is_up_to_date = saves.catch_up() == :nothing_missed
   match showing {
-    some(:nudge(:step(step))) => if is_up_to_date { explain(step) }
+    some(:nudge(:deduction(deduction))) => if is_up_to_date { explain(deduction) }
     some(:nudge(:mistake(pane))) => if is_up_to_date { take_out(pane) }
-    some(:explanation(step)) => if is_up_to_date { put_in(step.move) }
+    some(:explanation(deduction)) => if is_up_to_date { put_in(deduction.move) }
     else => nudge()
   }
 }
@@ -158,9 +161,9 @@ fn nudge() {
   if not @is_in_trial and hint_for(@board) is some(hint) { say(:nudge(hint)) }
 }
 
-fn explain(step: Step) {
-  if not step.panes_mentioned().is_empty() { sheets.slide(true) }
-  say(:explanation(step))
+fn explain(deduction: Deduction) {
+  if not deduction.panes_mentioned().is_empty() { sheets.slide(true) }
+  say(:explanation(deduction))
 }
 
 fn take_out(pane: Size) {

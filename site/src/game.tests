@@ -11,7 +11,7 @@ import ./words
 
 with test_tabs
 
-// Only a few panes are played, so that steps often meet. Panes 8 and 9 are on the back sheet.
+// Only a few panes are played, so that plays often meet. Panes 8 and 9 are on the back sheet.
 table Spot | pane: Size {
   left     | 0
   middle   | 2
@@ -427,7 +427,7 @@ fn random_play(edit rng: Rng) -> Play {
   }
 }
 
-// Each step reads both pages back, so a few long games do more than many generated short ones.
+// Each play reads both pages back, so a few long games do more than many generated short ones.
 test "two tabs agree with the model, whatever is played" {
   set_time_limit(5m)
   seed = each(0..6)

@@ -115,8 +115,8 @@ test "a key that's held acts once, unless it's for moving about or for Undo and 
   once = commands.filter(it => it.id is not (:undo | :redo)).map(it => "{it.keys}")
   key = each(once + ["enter", "space", "delete", "backspace"])
   tab = open_tab("/")
-  for step in ["n", "enter", "n", "enter", if key == "2" { "3" } else { "2" }] {
-    tab.press_in(pane(0), step)
+  for earlier in ["n", "enter", "n", "enter", if key == "2" { "3" } else { "2" }] {
+    tab.press_in(pane(0), earlier)
   }
 
   before = state_of(tab)

@@ -4,7 +4,7 @@
 // A orange (0 and 8), B cream (1 and 8), C green (3 and 9), D sky (5 and 13) and E violet (6 and
 // 14).
 import test_tabs { BrowserTab, css, role }
-import ./logic/hint { Step }
+import ./logic/hint { Deduction }
 import ./logic/rules { Rules }
 import ./words
 
@@ -51,12 +51,12 @@ pub fn message(tab: BrowserTab) -> Text {
 }
 
 // An explanation's sentences as they're seen, for a test that has no page.
-pub fn seen_objections(step: Step, rules: Rules) -> List<Text> {
-  words.objections(step, rules).map(
+pub fn seen_objections(deduction: Deduction, rules: Rules) -> List<Text> {
+  words.objections(deduction, rules).map(
     sentence => sentence
       .map(phrase => match phrase {
         :plain(text) => text
-        :pane(number) => words.tag(step, number)
+        :pane(number) => words.tag(deduction, number)
       })
       .join("")
   )

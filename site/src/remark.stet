@@ -1,5 +1,5 @@
 // What the page has to say about the last thing that the player did.
-import ./logic/hint { Hint, Step }
+import ./logic/hint { Hint, Deduction }
 import ./logic/refusal { Refusal }
 import ./logic/rules { Move }
 
@@ -7,7 +7,7 @@ pub type Remark =
   | refusal(Refusal)
   // These are a hint's three stages. The last has colored or emptied its pane.
   | nudge(Hint)
-  | explanation(Step)
+  | explanation(Deduction)
   | settled(pane: Size)
   | ruled_out(Move)
 
@@ -16,7 +16,7 @@ pub fn Remark.pane(self) -> Size? {
   match self {
     :refusal(_) => none
     :nudge(hint) => hint.pane()
-    :explanation(step) => step.move.pane
+    :explanation(deduction) => deduction.move.pane
     :settled(pane) => pane
     :ruled_out(move) => move.pane
   }

@@ -3,7 +3,7 @@ import ./catalog { WindowId }
 import ./geometry/pattern { Pattern }
 import ./logic/board { Board }
 import ./logic/glass { Blend, Glass }
-import ./logic/hint { Step }
+import ./logic/hint { Deduction }
 import ./logic/rules { Obstacle, Rules }
 import ./logic/solver { Reason }
 
@@ -55,9 +55,9 @@ pub fn either(glasses: [Glass]) -> Text { glasses.map(glass => "{glass.name}").j
 pub type Phrase = plain(Text) | pane(Size)
 
 // A sentence for each reason in a hint. Glasses that fail for the same reason share one.
-pub fn objections(step: Step, rules: Rules) -> List<List<Phrase>> {
+pub fn objections(deduction: Deduction, rules: Rules) -> List<List<Phrase>> {
   var by_reason = Map<List<Phrase>, List<Glass>>()
-  for (glass, reason) in step.objections {
+  for (glass, reason) in deduction.objections {
     by_reason.get_or_insert(because(glass, reason, rules), []).push(glass)
   }
 
@@ -93,7 +93,7 @@ pub fn objection(glass: Glass, obstacle: Obstacle, rules: Rules) -> Text {
 }
 
 // A pane, by the number that the hint shows on it.
-pub fn tag(step: Step, pane: Size) -> Text {
-  index = step.panes_mentioned().find(pane) else panic("a dead end's panes are all mentioned")
+pub fn tag(deduction: Deduction, pane: Size) -> Text {
+  index = deduction.panes_mentioned().find(pane) else panic("a dead end's panes are all mentioned")
   "#{index + 1}"
 }

@@ -2,7 +2,7 @@ import ./logic/rules { Move }
 import ./playing { seen_objections }
 
 test "a dead end is told in order, and a pane keeps its number" {
-  step = Step {
+  deduction = Deduction {
     move: Move { pane: 0, glass: :pearl },
     objections: [
       (:ruby, :blocked(:neighbor(3))),
@@ -11,8 +11,8 @@ test "a dead end is told in order, and a pane keeps its number" {
     ],
   }
 
-  expect step.panes_mentioned() == [7, 2, 5]
-  expect seen_objections(step, Rules(8, [])) == [
+  expect deduction.panes_mentioned() == [7, 2, 5]
+  expect seen_objections(deduction, Rules(8, [])) == [
     "Not ruby: it shares an edge with a ruby pane.",
     "Not gold: that would force #1 to be ruby, then #2 to be cobalt, and no glass would fit #3.",
     "Not cobalt: no glass would fit #2.",

@@ -66,15 +66,15 @@ pub fn Polygon.roomiest(self, obstacles: [Circle] = []) -> Circle {
   middle = @centroid()
   var best = @room_at(middle, obstacles)
   for corner in @corners {
-    trial = @room_at(middle.toward(corner, 0.5), obstacles)
-    if trial.radius > best.radius { best = trial }
+    candidate = @room_at(middle.toward(corner, 0.5), obstacles)
+    if candidate.radius > best.radius { best = candidate }
   }
 
   for stride in [16.0, 8.0, 8.0, 4.0, 4.0, 2.0, 1.0] {
     start = best.center
-    for step in compass {
-      trial = @room_at(start + step * stride, obstacles)
-      if trial.radius > best.radius { best = trial }
+    for direction in compass {
+      candidate = @room_at(start + direction * stride, obstacles)
+      if candidate.radius > best.radius { best = candidate }
     }
   }
 

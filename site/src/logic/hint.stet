@@ -7,14 +7,14 @@ import ./solver { Foresight, Reason }
 const farthest: Foresight = 4
 
 // A move to make, and why each other glass won't do.
-pub data Step { move: Move, objections: List<(Glass, Reason)> }
+pub data Deduction { move: Move, objections: List<(Glass, Reason)> }
 
-pub type Hint = mistake(pane: Size) | step(Step)
+pub type Hint = mistake(pane: Size) | deduction(Deduction)
 
 pub fn Hint.pane(self) -> Size {
   match self {
     :mistake(pane) => pane
-    :step(step) => step.move.pane
+    :deduction(deduction) => deduction.move.pane
   }
 }
 
@@ -32,37 +32,37 @@ spec fn speaks_of(objections: [(Glass, Reason)], glass: Glass) -> Bool {
 pub fn hint_for(board: Board) -> Hint? {
   claim (result is none) == board.is_finished()
   claim if result is some(:mistake(pane)) { pane < board.placed.size and board.is_wrong(pane) }
-  claim if result is some(:step(step)) {
-    step.move.pane < board.placed.size
-      and board.placed[step.move.pane] is none
-      and step.move.glass == board.puzzle.solution[step.move.pane]
+  claim if result is some(:deduction(deduction)) {
+    deduction.move.pane < board.placed.size
+      and board.placed[deduction.move.pane] is none
+      and deduction.move.glass == board.puzzle.solution[deduction.move.pane]
   }
 
-  // A step never builds on a mistake, and so the board won't refuse it.
-  claim if result is some(:step(step)) {
+  // A deduction never builds on a mistake, and so the board won't refuse it.
+  claim if result is some(:deduction(deduction)) {
     every pane in 0..board.placed.size { not board.is_wrong(pane) }
-      and rules.fits(board.puzzle.rules, board.placed, step.move)
+      and rules.fits(board.puzzle.rules, board.placed, deduction.move)
   }
 
   // Each reason is true of the board as it stands, and none is against the right glass.
-  claim if result is some(:step(step)) {
-    are_true(step.objections, board, step.move.pane)
-      and not speaks_of(step.objections, step.move.glass)
+  claim if result is some(:deduction(deduction)) {
+    are_true(deduction.objections, board, deduction.move.pane)
+      and not speaks_of(deduction.objections, deduction.move.glass)
   }
 
   // Whenever the solver can find a move, there's a reason against each of the other three glasses.
-  claim if result is some(:step(step))
+  claim if result is some(:deduction(deduction))
       and solver.next_move(board.puzzle.rules, board.placed, farthest) is not none {
     every glass: Glass {
-      glass == step.move.glass or speaks_of(step.objections, glass)
+      glass == deduction.move.glass or speaks_of(deduction.objections, glass)
     }
   }
 
   // The page words this case as "patch A gets its gold from the other sheet".
-  claim if result is some(:step(step)) {
-    every (glass, reason) in step.objections {
+  claim if result is some(:deduction(deduction)) {
+    every (glass, reason) in deduction.objections {
       if reason is :blocked(:clue(index)) and board.puzzle.rules.clues[index].blend.has(glass) {
-        board.puzzle.rules.clues[index].partner(step.move.pane) is some(partner)
+        board.puzzle.rules.clues[index].partner(deduction.move.pane) is some(partner)
           and board.placed[partner] == glass
       }
     }
@@ -75,7 +75,7 @@ pub fn hint_for(board: Board) -> Hint? {
   empty = try board.placed.find_where(glass => glass is none)
   move = solver.next_move(board.puzzle.rules, board.placed, farthest)
     else Move { pane: empty, glass: board.puzzle.solution[empty] }
-  :step(Step { move, objections: objections_at(board, move.pane) })
+  :deduction(Deduction { move, objections: objections_at(board, move.pane) })
 }
 
 // Gives the shortest reason against each glass that has one.
@@ -83,7 +83,7 @@ fn objections_at(board: Board, pane: Size) -> List<(Glass, Reason)> {
   require pane < board.placed.size
   claim are_true(result, board, pane)
   claim every glass: Glass {
-    if solver.can_rule_out(board.puzzle.rules, board.placed, Move { pane, glass }, farthest) {
+    if solver.has_reason_against(board.puzzle.rules, board.placed, Move { pane, glass }, farthest) {
       speaks_of(result, glass)
     }
   }
@@ -91,8 +91,8 @@ fn objections_at(board: Board, pane: Size) -> List<(Glass, Reason)> {
   var found = List<(Glass, Reason)>()
   for glass in Glass.all {
     for ahead in 0..=farthest {
-      reason =
-        solver.rule_out(board.puzzle.rules, board.placed, Move { pane, glass }, ahead) else continue
+      reason = solver.reason_against(board.puzzle.rules, board.placed, Move { pane, glass }, ahead)
+        else continue
       found.push((glass, reason))
       break
     }
@@ -102,7 +102,7 @@ fn objections_at(board: Board, pane: Size) -> List<(Glass, Reason)> {
 }
 
 // The other panes that the reasons speak of, in the order that they come up.
-pub fn Step.panes_mentioned(self) -> List<Size> {
+pub fn Deduction.panes_mentioned(self) -> List<Size> {
   var panes = List<Size>()
   for (_, reason) in @objections {
     :dead_end(forced, stuck) = reason else continue

@@ -9,9 +9,10 @@ test "however far a player has got, and in whatever order, a hint rules out the 
   var order = List.filled_by(puzzle.solution.size, pane => Size(pane))
   rng.shuffle(edit order)
   for pane in order {
-    some(:step(step)) = hint_for(board) else panic("there's no mistake, and a pane is empty")
-    expect step.objections.map(((glass, _)) => glass)
-      == Glass.all.filter(it => it != step.move.glass)
+    some(:deduction(deduction)) =
+      hint_for(board) else panic("there's no mistake, and a pane is empty")
+    expect deduction.objections.map(((glass, _)) => glass)
+      == Glass.all.filter(it => it != deduction.move.glass)
     board.place(Move { pane, glass: puzzle.solution[pane] })
   }
 

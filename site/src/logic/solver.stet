@@ -3,7 +3,7 @@ import ./glass { Glass }
 import ./rules { Coloring, Move, Obstacle, Rules, blocks, completes, fits, solves }
 
 // How many panes ahead the solver may look. At 0 it sees only what blocks a move outright. At 1 it
-// also sees that a move leaves a linked pane with no glass, and each step beyond that lets it
+// also sees that a move leaves a linked pane with no glass, and each level beyond that lets it
 // follow one more forced move on the way there.
 pub type Foresight = Int where 0 <= it <= 4
 
@@ -61,7 +61,7 @@ pub fn options(rules: Rules, placed: [Glass?], pane: Size) -> List<Glass> {
 }
 
 // Gives a reason only if no solution has this move.
-pub fn rule_out(rules: Rules, placed: [Glass?], move: Move, foresight: Foresight) -> Reason? {
+pub fn reason_against(rules: Rules, placed: [Glass?], move: Move, foresight: Foresight) -> Reason? {
   require placed.size == rules.pane_count() and move.pane < placed.size
   claim if result is some(reason) { is_true(reason, rules, placed, move) }
   claim every glasses: List<Glass> {
@@ -80,7 +80,7 @@ pub fn rule_out(rules: Rules, placed: [Glass?], move: Move, foresight: Foresight
     if left.size > 1 { continue }
 
     next = Move { pane, glass: left[0] }
-    if rule_out(rules, supposed, next, foresight - 1) is some(:dead_end(forced, stuck)) {
+    if reason_against(rules, supposed, next, foresight - 1) is some(:dead_end(forced, stuck)) {
       return :dead_end([next] + forced, stuck)
     }
   }
@@ -93,7 +93,7 @@ fn forced_glass(rules: Rules, placed: [Glass?], pane: Size, foresight: Foresight
   require placed.size == rules.pane_count() and pane < placed.size
   claim every glass: Glass {
     if result is not none and result != glass {
-      rule_out(rules, placed, Move { pane, glass }, foresight) is not none
+      reason_against(rules, placed, Move { pane, glass }, foresight) is not none
     }
   }
 
@@ -103,7 +103,7 @@ fn forced_glass(rules: Rules, placed: [Glass?], pane: Size, foresight: Foresight
 
   var found: Glass? = none
   for glass in Glass.all {
-    if rule_out(rules, placed, Move { pane, glass }, foresight) is not none { continue }
+    if reason_against(rules, placed, Move { pane, glass }, foresight) is not none { continue }
     if found is not none { return none }
     found = glass
   }
@@ -111,10 +111,15 @@ fn forced_glass(rules: Rules, placed: [Glass?], pane: Size, foresight: Foresight
   found
 }
 
-pub spec fn can_rule_out(rules: Rules, placed: [Glass?], move: Move, foresight: Foresight) -> Bool {
+pub spec fn has_reason_against(
+  rules: Rules,
+  placed: [Glass?],
+  move: Move,
+  foresight: Foresight,
+) -> Bool {
   require placed.size == rules.pane_count() and move.pane < placed.size
 
-  any ahead in 0..=foresight { rule_out(rules, placed, move, ahead) is not none }
+  any ahead in 0..=foresight { reason_against(rules, placed, move, ahead) is not none }
 }
 
 // Finds a forced move, and prefers one that takes less looking ahead.
@@ -123,7 +128,8 @@ pub fn next_move(rules: Rules, placed: [Glass?], foresight: Foresight) -> Move? 
   claim if result is some(move) { move.pane < placed.size and placed[move.pane] is none }
   claim if result is some(move) {
     every glass: Glass {
-      glass == move.glass or can_rule_out(rules, placed, Move { pane: move.pane, glass }, foresight)
+      glass == move.glass
+        or has_reason_against(rules, placed, Move { pane: move.pane, glass }, foresight)
     }
   }
 

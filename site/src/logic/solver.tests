@@ -27,8 +27,8 @@ fn shared_pair() -> Rules {
 test "a dead end lists the moves that lead to it" {
   rules = shared_pair()
   ruby = Move { pane: 2, glass: :ruby }
-  expect rule_out(rules, rules.blank(), ruby, 1) is none
-  expect rule_out(rules, rules.blank(), ruby, 2)
+  expect reason_against(rules, rules.blank(), ruby, 1) is none
+  expect reason_against(rules, rules.blank(), ruby, 2)
     == some(:dead_end([Move { pane: 0, glass: :gold }], 1))
 }
 
@@ -43,8 +43,8 @@ test "a longer dead end gives its moves in the order that they're forced" {
     Move { pane: 3, glass: :gold },
   ]
 
-  expect rule_out(rules, rules.blank(), ruby, 3) is none
-  expect rule_out(rules, rules.blank(), ruby, 4) == some(:dead_end(forced, 4))
+  expect reason_against(rules, rules.blank(), ruby, 3) is none
+  expect reason_against(rules, rules.blank(), ruby, 4) == some(:dead_end(forced, 4))
 }
 
 test "the solver places what's forced, and leaves what isn't" {

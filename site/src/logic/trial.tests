@@ -68,10 +68,10 @@ test "in every window, each dead end that a hint gives can be played, and ruled 
   var played = 0
   for id in catalog.all() {
     var board = Board(Design(id).puzzle)
-    while hint_for(board) is some(:step(step)) {
-      for (glass, reason) in step.objections {
+    while hint_for(board) is some(:deduction(deduction)) {
+      for (glass, reason) in deduction.objections {
         :dead_end(forced, _) = reason else continue
-        supposed = Move { pane: step.move.pane, glass }
+        supposed = Move { pane: deduction.move.pane, glass }
         var trial = Trial.of(board.puzzle.rules, board.placed, []) else panic("hints are right")
         for move in [supposed] + forced {
           if not trial.is_at_dead_end() { trial.put(move) }
@@ -81,7 +81,7 @@ test "in every window, each dead end that a hint gives can be played, and ruled 
         played += 1
       }
 
-      board.place(step.move)
+      board.place(deduction.move)
     }
 
     expect board.is_finished()

@@ -13,7 +13,7 @@ pub view Message() {
     match game.remark {
       some(:refusal(refusal)) => <RefusalMessage refusal={refusal}/>
       some(:nudge(hint)) => <Nudge hint={hint}/>
-      some(:explanation(step)) => <Explanation step={step}/>
+      some(:explanation(deduction)) => <Explanation deduction={deduction}/>
       some(:ruled_out(move)) => <trials.RuledOut move={move}/>
       _ if game.board.trial is some(open) => <trials.LastStep trial={open}/>
       _ if game.is_finished => <Finale/>

@@ -2,7 +2,7 @@
 import icons { Icon }
 import ../game
 import ../geometry/pattern { Side }
-import ../logic/hint { Hint, Step }
+import ../logic/hint { Hint, Deduction }
 import ../words
 import ./svg
 
@@ -19,21 +19,21 @@ pub view Nudge(hint: Hint) {
     <SpokenName pane={hint.pane()}/>
     match hint {
       :mistake(_) => " has the wrong glass."
-      :step(_) => " can be worked out now."
+      :deduction(_) => " can be worked out now."
     }
   </p>
 }
 
-pub view Explanation(step: Step) {
-  <p class="sr-only">"About {words.pane_name(game.design.pattern, step.move.pane)}."</p>
+pub view Explanation(deduction: Deduction) {
+  <p class="sr-only">"About {words.pane_name(game.design.pattern, deduction.move.pane)}."</p>
   <ul>
-    for line, sentence in words.objections(step, game.board.puzzle.rules) key line {
+    for line, sentence in words.objections(deduction, game.board.puzzle.rules) key line {
       <li>
         for i, phrase in sentence key i {
           match phrase {
             :plain(text) => "{text}"
             :pane(pane) => {
-              "{words.tag(step, pane)}"
+              "{words.tag(deduction, pane)}"
               <SpokenName pane={pane}/>
             }
           }
@@ -52,8 +52,8 @@ pub view SpokenName(pane: Size) {
 pub view GoOn() {
   live label: Text? = match game.remark {
     some(:nudge(:mistake(_))) => "Take it out"
-    some(:nudge(:step(_))) => "Explain"
-    some(:explanation(step)) => "Make it {step.move.glass.name}"
+    some(:nudge(:deduction(_))) => "Explain"
+    some(:explanation(deduction)) => "Make it {deduction.move.glass.name}"
     else => none
   }
 
@@ -73,8 +73,8 @@ pub view GoOn() {
 // Numbers the other panes that an explanation mentions.
 pub view HintTags(side: Side) {
   live pattern = game.design.pattern
-  live mentioned: List<Size> = if game.remark is some(:explanation(step)) {
-    step.panes_mentioned()
+  live mentioned: List<Size> = if game.remark is some(:explanation(deduction)) {
+    deduction.panes_mentioned()
   } else {
     []
   }

@@ -78,12 +78,12 @@ test "hints alone finish a rose, and each pane that they number is tagged" {
 
 // Follows the hints until one has a dead end with two forced moves, and returns its three panes.
 fn play_up_to_a_long_dead_end(edit board: Board) -> List<Size>? {
-  while hint_for(board) is some(:step(step)) {
-    for (_, reason) in step.objections {
+  while hint_for(board) is some(:deduction(deduction)) {
+    for (_, reason) in deduction.objections {
       if reason is :dead_end([first, second], stuck) { return [first.pane, second.pane, stuck] }
     }
 
-    board.place(step.move)
+    board.place(deduction.move)
   }
 
   none

@@ -45,10 +45,10 @@ fn scroll_away_from(tab: BrowserTab, number: Int, screen: Screen) {
 // Follows the hints through a window, and returns the board whose hint has the most to say.
 fn wordiest_board(id: WindowId) -> Board {
   var board = Board(Design(id).puzzle), wordiest = copy board, most = 0
-  while hint_for(board) is some(:step(step)) {
-    length = seen_objections(step, board.puzzle.rules).join(" ").size
+  while hint_for(board) is some(:deduction(deduction)) {
+    length = seen_objections(deduction, board.puzzle.rules).join(" ").size
     if length > most { (wordiest, most) = (board, length) }
-    board.place(step.move)
+    board.place(deduction.move)
   }
 
   wordiest
