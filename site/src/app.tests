@@ -1,5 +1,5 @@
 import test_tabs { css, open_tab }
-import ./playing { are_apart, color, is_lit, message, pane, solve, symbols_in }
+import ./playing { are_apart, color, first_solution, is_lit, message, pane, solve, symbols_in }
 
 with test_tabs
 
@@ -53,6 +53,20 @@ test "a patch is ticked when it's made, and crossed when it can't be" {
   expect tab.texts(css(".patches .made b")) == ["A: Orange"]
   expect tab.texts(css(".patches .spoiled b")) == ["D: Sky"]
   expect tab.texts(css(".front .made")) == ["A"] and tab.texts(css(".front .spoiled")) == ["D"]
+}
+
+test "the README's first moves work as it says" {
+  tab = open_tab("/")
+  tab.click("Apart")
+  for (number, glass) in [
+    (8, "Gold"), (0, "Ruby"), (1, "Pearl"), (9, "Cobalt"), (3, "Gold"), (2, "Cobalt"),
+  ] {
+    expect glass == first_solution[number]
+    color(tab, number, glass)
+  }
+
+  expect tab.texts(css(".front .made")) == ["A", "B", "C"]
+  expect message(tab) == "6 of 15 panes colored."
 }
 
 test "a full window with a wrong blend says so" {
