@@ -122,7 +122,13 @@ pub fn Board.erase(edit self, pane: Size, are_notes_shown: Bool) {
 pub fn Board.note(edit self, pane: Size, glass: Glass) {
   require pane < @placed.size and @trial is none
   claim fails == (@placed[pane] is not none)
-  claim if fails { identical(self, old self) }
+  claim @placed == old @placed and @puzzle == old @puzzle and @trial is none
+  claim every other, notes in old @notes {
+    every noted: Glass {
+      is_toggled = succeeds and other == pane and noted == glass
+      @notes[other].has(noted) == (notes.has(noted) != is_toggled)
+    }
+  }
 
   if @placed[pane] is not none { fail Refusal.no_room_for_notes }
   @toggle_note(pane, glass)
