@@ -19,7 +19,10 @@ pub view RefusalMessage(refusal: Refusal) {
       }
       :no_room_for_notes => "Notes go on empty panes. Erase this one first, or turn Notes off."
       :hidden_notes => "This pane has notes. Slide the sheets apart to erase them."
-      :crossed_patches(indexes) => "No trial can open while {are_crossed(indexes)}."
+      :crossed_patches(indexes) => {
+        "No trial can open while "
+        <Crossed patches={indexes}/>
+      }
       :stuck_panes(panes) => {
         "No trial can open while "
         <NothingFits panes={panes}/>
@@ -35,9 +38,14 @@ pub view RefusalMessage(refusal: Refusal) {
   </p>
 }
 
-fn are_crossed(patches: [Size]) -> Text {
-  letters = patches.map(index => words.patch_letter(index)).join(", ")
-  if patches.size == 1 { "patch {letters} is crossed" } else { "patches {letters} are crossed" }
+view Crossed(patches: [Size]) {
+  live letters = patches.map(index => words.patch_letter(index)).join(", ")
+
+  if patches.size == 1 {
+    "patch {@letters} is crossed."
+  } else {
+    "patches {@letters} are crossed."
+  }
 }
 
 // Lights up each edge that a glass was just refused for.
