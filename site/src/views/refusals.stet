@@ -41,11 +41,7 @@ pub view RefusalMessage(refusal: Refusal) {
 view Crossed(patches: [Size]) {
   live letters = patches.map(index => words.patch_letter(index)).join(", ")
 
-  if patches.size == 1 {
-    "patch {@letters} is crossed."
-  } else {
-    "patches {@letters} are crossed."
-  }
+  if patches.size == 1 { "patch {@letters} is crossed." } else { "patches {@letters} are crossed." }
 }
 
 // Lights up each edge that a glass was just refused for.
